@@ -1,0 +1,19 @@
+# Notes
+
+## Open questions about the spec
+SPEC.md is a brief, so these were decided here.
+- **How fast does a load move, and when does it spill?** It rises 5 m a turn for each 10 kg of spare lift, or part of 10. It spills if it reaches the surface with more than 10 kg to spare.
+- **How many chests share a chain?** Two. A wreck can have several pairs. With three in a row, a tug would no longer be a sum that can be done in the head.
+- **Is progress kept?** No. The spec names no file, so the game reads and writes none, and every wreck is open from the start.
+
+## Rules that must always hold
+1. My lift is exactly what the depth, air and weight on the screen say. Nothing is rounded, and there's no luck.
+2. No air appears or goes missing. Every litre is in the tank, in a bag or vented, and vented air never comes back.
+3. A turn does just what I typed. If it can't be done, I'm told why and nothing changes.
+4. A chest never spills if it comes up gently, and never lands if it bolts.
+5. A chain never stretches or makes lift out of nothing, and no chest sinks through the seabed.
+6. Every wreck can be cleared with the tank that I'm given.
+7. The dive log shows the sums that really moved my chests.
+
+## Other rules
+- Air is counted in whole litres, as measured at the surface.
