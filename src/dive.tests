@@ -1,0 +1,39 @@
+fn two_chests() -> Dive {
+  Dive.new(200, [Chest { weight: 20, seabed: 10 }, Chest { weight: 40, seabed: 20 }])
+}
+
+fn accounts(dive: Dive) -> (Int, Int, Int) { (dive.stored, dive.bagged(), dive.vented) }
+
+test "air goes from the tank to the bags, and from there is vented" {
+  var dive = two_chests()
+  dive.take_turn([45, 130])
+  expect accounts(dive) == (25, 175, 0)
+  dive.take_turn([0, 0])
+  expect accounts(dive) == (25, 130, 45) and not dive.is_over()
+  dive.take_turn([0, -65])
+  expect accounts(dive) == (25, 0, 175) and dive.is_cleared() and dive.log.size == 3
+}
+
+test "a spill leaves the other chests to be raised, but the wreck isn't cleared" {
+  var dive = two_chests()
+  dive.take_turn([70, 130])
+  expect dive.loads[0].fate == :spilled and not dive.is_over()
+  dive.take_turn([0, 0])
+  dive.take_turn([0, -65])
+  expect dive.is_over() and not dive.is_cleared()
+}
+
+test "orders that can't be carried out are refused" {
+  var dive = two_chests()
+  expect dive.take_turn([100, 101]) fails :not_in_tank(201)
+  dive.take_turn([100, 100])
+  expect dive.take_turn([1, 0]) fails :out_of_water(0)
+  expect dive.take_turn([0, -101]) fails :not_in_bag(1)
+  expect dive.log.size == 1
+}
+
+test "air can't be passed from one bag to another" {
+  var dive = two_chests()
+  dive.take_turn([40, 120])
+  expect dive.take_turn([-40, 41]) fails :not_in_tank(41)
+}
