@@ -17,3 +17,5 @@ SPEC.md is a brief, so these were decided here.
 
 ## Other rules
 - Air is counted in whole litres, as measured at the surface.
+- A chest on the seabed holds its partner down, but never drags it below the chain's reach.
+- A chain is unhooked when either of its chests surfaces, whether it lands or spills.

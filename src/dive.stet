@@ -1,4 +1,5 @@
 // One attempt at a wreck: the air, the loads, and the turns that have been taken.
+import ./chain
 import ./load { Chest, Load, Move, Order }
 import ./physics { Litres }
 
@@ -13,10 +14,14 @@ pub type Dive {
   // Every litre is in the tank, in a bag or vented.
   claim @stored + @loads.sum(each => each.air) + @vented == @tank
 
+  // No chain is ever stretched.
+  claim chain.are_in_reach(@loads)
+
 // Why a turn can't be taken. A Size is the position of a load.
 pub type Refusal = not_in_tank(wanted: Int) | not_in_bag(Size) | out_of_water(Size)
 
 pub fn Dive.new(tank: Litres, chests: [Chest]) -> Dive {
+  require chain.are_paired(chests)
   claim result.tank == tank and result.stored == tank and result.log.is_empty()
 
   Dive { tank, stored: tank, loads: chests.map(chest => Load.new(chest)) }
@@ -62,7 +67,8 @@ pub fn Dive.take_turn(edit self, orders: [Order]) {
 
   if @refusal(orders) is some(reason) { fail reason }
 
-  moves = List.filled_by(orders.size, at => @loads[at].moved(orders[at]))
+  moves = chain.move_all(@loads, orders)
+
   @stored -= air_drawn(orders)
   @vented += moves.sum(move => move.vented())
   @loads = moves.map(move => move.after)

@@ -37,3 +37,16 @@ test "air can't be passed from one bag to another" {
   dive.take_turn([40, 120])
   expect dive.take_turn([-40, 41]) fails :not_in_tank(41)
 }
+
+test "a bag can tow a chest that its own air would never lift" {
+  chests = [Chest { weight: 30, seabed: 10, chain: 10 }, Chest { weight: 40, seabed: 20 }]
+  var dive = Dive.new(200, chests)
+  dive.take_turn([85, 85])
+  expect dive.loads.map(each => each.depth) == [5, 15]
+
+  // A lands, and B is left to its own bag, which has swollen enough by now.
+  dive.take_turn([-30, 0])
+  expect dive.loads.map(each => each.depth) == [0, 10] and dive.log[1][1].tug > 0
+  dive.take_turn([0, 0])
+  expect dive.loads[1].depth == 5 and dive.log[2][1].tug == 0
+}

@@ -7,6 +7,7 @@ pub const max_depth = 40
 
 // A chest rises one step in a turn for each this much spare lift.
 pub const lift_per_step = 10 * kg
+pub const lift_per_metre = lift_per_step / step
 
 // A chest that surfaces with more spare lift than this spills.
 pub const gentle_lift = 10 * kg
@@ -29,6 +30,9 @@ pub fn lift(air: Litres, depth: Depth) -> Force {
   // The division leaves no remainder.
   claim result * (10 + depth) == air * 10 * kg
   claim 0 <= result <= air * kg
+
+  // A chain can halve it exactly.
+  claim result % 2 == 0
 
   air * (10 * kg / (10 + depth))
 }
