@@ -1,0 +1,84 @@
+// A dive as the player runs it: the orders that are being typed, and what's said about them.
+import ./dive { Dive, Refusal }
+import ./entry { Digit, Entry }
+import ./load { Order, letter }
+import ./wrecks { Wreck }
+
+// There's an entry for each load. `notice` says why the last key did nothing, or is empty.
+pub type Attempt {
+  pub readonly wreck: Wreck,
+  pub readonly dive: Dive,
+  pub readonly entries: List<Entry>,
+  pub readonly selected: Size = 0,
+  pub readonly notice: Text = "",
+}
+
+pub type Command =
+  | digit(Digit)
+  | add
+  | vent
+  | backspace
+  | previous_bag
+  | next_bag
+  | confirm  // goes on to the next bag, or takes the turn after the last one
+  | take_turn
+
+pub fn Attempt.new(wreck: Wreck) -> Attempt {
+  Attempt { wreck, dive: wreck.start_dive(), entries: List.filled(wreck.chests.size, Entry {}) }
+}
+
+pub fn Attempt.apply(edit self, command: Command) {
+  if @dive.is_over() { return }
+
+  @notice = ""
+  match command {
+    :digit(digit) => if not @entries[@selected].type_digit(digit) {
+      @notice = "No tank holds that much."
+    }
+    :add => @entries[@selected].is_vent = false
+    :vent => @entries[@selected].is_vent = true
+    :backspace => @entries[@selected].backspace()
+    :previous_bag => @select_bag(-1)
+    :next_bag => @select_bag(1)
+    :confirm => if @bags().last() == @selected { @take_turn() } else { @select_bag(1) }
+    :take_turn => @take_turn()
+  }
+}
+
+// The positions of the loads that are still in the water.
+fn Attempt.bags(self) -> List<Size> {
+  var bags = List<Size>()
+  for at, each in @dive.loads {
+    if each.fate is :in_water { bags.push(at) }
+  }
+
+  bags
+}
+
+fn Attempt.select_bag(edit self, offset: Int) {
+  bags = @bags()
+  place = bags.find(@selected) else panic("the selected load is in the water")
+  @selected = bags[(place + offset).floor_mod(bags.size)]
+}
+
+fn Attempt.orders(self) -> List<Order> { @entries.map(each => each.order()) }
+
+// Orders that are refused stay on the screen, to be corrected.
+fn Attempt.take_turn(edit self) {
+  @dive.take_turn(@orders()) catch reason {
+    @notice = @explain(reason)
+    if reason is :not_in_bag(at) { @selected = at }
+    return
+  }
+
+  @entries = List.filled(@entries.size, Entry {})
+  if @bags().first() is some(first) { @selected = first }
+}
+
+fn Attempt.explain(self, reason: Refusal) -> Text {
+  match reason {
+    :not_in_tank(wanted) => "That takes {wanted} L, and the tank has only {@dive.stored} L."
+    :not_in_bag(at) => "Bag {letter(at)} has only {@dive.loads[at].air} L to vent."
+    :out_of_water(at) => "Bag {letter(at)} is out of the water."
+  }
+}
