@@ -1,0 +1,81 @@
+// The screen for a dive, and the keys that give orders.
+import extra/term_ui as ui
+import extra/tui { Key, Mods, Style }
+import ./attempt { Attempt, Command }
+import ./entry { Digit }
+import ./gauges
+import ./log { Line, Tone }
+import ./styles
+
+table tone_style(tone: Tone) -> Style {
+  :heading => styles.muted
+  :sums    => styles.plain
+  :tug     => styles.chain
+  :good    => styles.good
+  :bad     => styles.bad
+}
+
+pub fn show(edit attempt: Attempt) {
+  title(attempt)
+  ui.row(height: :fixed(12), () => gauges.show(attempt))
+  dive_log(attempt)
+  status(attempt)
+
+  ui.intercept_keys(event => {
+    :key(key, mods) = event else return false
+    attempt.apply(command_for(key, mods) else return false)
+    true
+  })
+}
+
+fn command_for(key: Key, mods: Mods) -> Command? {
+  if key is :tab and mods is :shift { return :previous_bag }
+  if mods is not :plain { return none }
+
+  match key {
+    :char('+') => :add
+    :char('-') => :vent
+    :char(' ') => :take_turn
+    :char(other) => :digit(try Digit.of(try other.to_digit(10)))
+    :backspace => :backspace
+    :up | :left => :previous_bag
+    :down | :right | :tab => :next_bag
+    :enter => :confirm
+    else => none
+  }
+}
+
+fn title(attempt: Attempt) {
+  turn = attempt.dive.log.size + if attempt.dive.is_over() { 0 } else { 1 }
+  ui.row(() => {
+    ui.label(attempt.wreck.name, style: styles.gold)
+    ui.spacer()
+    ui.label("Turn {turn}, par {attempt.wreck.par()}")
+  })
+}
+
+// The wreck's tip comes first, and then an item for each turn.
+fn dive_log(attempt: Attempt) {
+  turns = attempt.dive.log
+  ui.scroll_list("log", turns.size + 1, follows_end: true, takes_focus: false, item: item => {
+    if item == 0 { return ui.text(attempt.wreck.tip) }
+    show_lines(log.lines("Turn {item}", turns[item - 1]))
+  })
+}
+
+fn show_lines(lines: [Line]) {
+  for line in lines { ui.text(line.text, style: tone_style(line.tone)) }
+}
+
+fn status(attempt: Attempt) {
+  dive = attempt.dive
+  if not attempt.notice.is_empty() {
+    ui.label(attempt.notice, style: styles.bad)
+  } else if dive.is_cleared() {
+    ui.label("All the gold is aboard!", style: styles.good)
+  } else if dive.is_over() {
+    ui.label("Some of the gold is lost.", style: styles.bad)
+  } else {
+    ui.label("Type litres to add, or -litres to vent. Enter goes on, Space takes the turn.")
+  }
+}
