@@ -5,6 +5,7 @@ import ./attempt { Attempt, Command }
 import ./entry { Digit }
 import ./gauges
 import ./log { Line, Tone }
+import ./sea
 import ./styles
 
 table tone_style(tone: Tone) -> Style {
@@ -17,8 +18,19 @@ table tone_style(tone: Tone) -> Style {
 
 pub fn show(edit attempt: Attempt) {
   title(attempt)
-  ui.row(height: :fixed(12), () => gauges.show(attempt))
-  dive_log(attempt)
+  ui.with_size((columns, rows) => ui.column(height: :fill, () => {
+    // The log needs the other half. On a narrow terminal, the numbers matter more than the picture.
+    ui.row(height: :fixed(max(rows / 2 + 1, sea.min_height)), gap: 1, () => {
+      if columns > sea.min_width + gauges.width {
+        ui.canvas((edit frame) => sea.draw(edit frame, attempt.dive.loads))
+      }
+
+      gauges.show(attempt)
+    })
+
+    dive_log(attempt)
+  }))
+
   status(attempt)
 
   ui.intercept_keys(event => {

@@ -36,3 +36,14 @@ test "a refusal is shown until the next key" {
   expect screen_after("500\r").contains("the tank has only 100 L")
   expect not screen_after("500\r\x7f").contains("the tank has only")
 }
+
+test "a narrow terminal keeps the numbers, and leaves out the picture" {
+  var narrow = Game.new((60, 24))
+  expect screen_after("").contains("[A]")
+  expect not narrow.press("").contains("[A]") and narrow.press("").contains("A  30 kg   10 m")
+}
+
+test "a screen of any size can be drawn" (columns: u8, rows: u8) {
+  var game = Game.new((Int(columns), Int(rows)))
+  _ = game.press("65\r")
+}

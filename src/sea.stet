@@ -1,0 +1,158 @@
+// The picture of a dive: the boat, the stepped seabed, and each chest in a lane of its own.
+import extra/tui { Color, Frame, Style }
+import ./chain
+import ./force
+import ./load { Load, letter }
+import ./physics { Depth, step }
+
+// Two rows of sky, the waves, a row for each step of the deepest wreck, and the seabed.
+pub const min_height = 12
+pub const min_width = 44
+
+const surface_row = 2
+const ruler_width = 9
+
+const sky: Color = :numbered(153)
+
+const waters: [Color; 5] = [
+  :numbered(32),
+  :numbered(26),
+  :numbered(25),
+  :numbered(18),
+  :numbered(17),
+]
+
+const foam: Color = :numbered(195)
+const gold: Color = :numbered(220)
+const canvas: Color = :numbered(208)
+const timber: Color = :numbered(94)
+const sand = Style { color: :numbered(180), background: :numbered(137) }
+const rock = Style { color: :numbered(95), background: :numbered(58) }
+
+// Where things go in a frame of some size.
+type Layout { rows_per_step: Int, lane_width: Int }
+
+fn Layout.new(frame: Frame, loads: [Load]) -> Layout {
+  deepest = loads.map(each => each.chest.seabed).max() else panic("a wreck has a chest")
+  Layout {
+    rows_per_step: max((frame.rows - surface_row - 2) / (deepest / step), 1),
+    lane_width: (frame.columns - ruler_width) / loads.size,
+  }
+}
+
+fn Layout.row(self, depth: Depth) -> Int { surface_row + depth / step * @rows_per_step }
+
+fn Layout.lane_start(self, at: Size) -> Int { ruler_width + at * @lane_width }
+
+fn Layout.centre(self, at: Size) -> Int { @lane_start(at) + @lane_width / 2 }
+
+// The sky, or water that gets darker with depth.
+fn Layout.backdrop(self, row: Int) -> Color {
+  if row < surface_row { return sky }
+  waters[min((row - surface_row) / (2 * @rows_per_step), waters.size - 1)]
+}
+
+// Writes over the sky or the water.
+fn Layout.put(self, edit frame: Frame, column: Int, row: Int, text: Str, color: Color) {
+  frame.put(column, row, text, Style { color, background: @backdrop(row) })
+}
+
+fn Layout.put_in_lane(self, edit frame: Frame, at: Size, row: Int, text: Str, color: Color) {
+  @put(edit frame, @centre(at) - text.char_count() / 2, row, text, color)
+}
+
+pub fn draw(edit frame: Frame, loads: [Load]) {
+  layout = Layout.new(frame, loads)
+  draw_water(edit frame, layout)
+  draw_seabed(edit frame, layout, loads)
+  draw_boat(edit frame, layout, loads.size)
+  for at in 1..loads.size { draw_chain(edit frame, layout, loads, at) }
+  for at, each in loads { draw_load(edit frame, layout, at, each) }
+}
+
+fn draw_water(edit frame: Frame, layout: Layout) {
+  for row in 0..frame.rows {
+    layout.put(edit frame, 0, row, " ".repeat(frame.columns), foam)
+  }
+
+  layout.put(edit frame, ruler_width, surface_row, "~~-~ ".repeat(frame.columns / 5), foam)
+
+  for depth in 0..=physics.max_depth by step {
+    mark = "{"{depth}".pad_start(2)} m ÷{physics.pressure_text(depth)}"
+    if layout.row(depth) < frame.rows - 1 {
+      layout.put(edit frame, 0, layout.row(depth), mark, foam)
+    }
+  }
+}
+
+fn draw_seabed(edit frame: Frame, layout: Layout, loads: [Load]) {
+  for at, each in loads {
+    start = layout.lane_start(at)
+    width = if at == loads.size - 1 { frame.columns - start } else { layout.lane_width }
+    top = layout.row(each.chest.seabed) + 1
+    frame.put(start, top, "▒".repeat(max(width, 0)), sand)
+    for row in top + 1..frame.rows { frame.put(start, row, "░".repeat(max(width, 0)), rock) }
+  }
+}
+
+// The deck reaches over every lane, so that each chest can come straight up to it.
+fn draw_boat(edit frame: Frame, layout: Layout, lane_count: Size) {
+  (stern, bow) = (layout.centre(0) - 5, layout.centre(lane_count - 1) + 4)
+  layout.put(edit frame, stern, 1, "▝▜{"█".repeat(max(bow - stern - 3, 0))}▛▘", timber)
+  layout.put(edit frame, stern + 1, 0, "▟▙", :numbered(160))
+}
+
+// Draws the chain between the load at `at` and the one on its left. It's dotted if it has slack.
+fn draw_chain(edit frame: Frame, layout: Layout, loads: [Load], at: Size) {
+  (left, right) = (loads[at - 1], loads[at])
+  length = chain.between(left, right) else return
+  (across, down) = if (left.depth - right.depth).abs() == length { ("─", "│") } else { ("┄", "┆") }
+  (left_row, right_row) = (layout.row(left.depth), layout.row(right.depth))
+
+  bend = layout.lane_start(at)
+  for column in layout.centre(at - 1)..layout.centre(at) {
+    layout.put(edit frame, column, if column < bend { left_row } else { right_row }, across, foam)
+  }
+
+  if left_row == right_row { return }
+  for row in min(left_row, right_row)..max(left_row, right_row) {
+    layout.put(edit frame, bend, row, down, foam)
+  }
+
+  layout.put(edit frame, bend, left_row, if left_row < right_row { "╮" } else { "╯" }, foam)
+  layout.put(edit frame, bend, right_row, if left_row < right_row { "╰" } else { "╭" }, foam)
+}
+
+// A bag, by the percentage of its chest's weight that it lifts.
+table bag_shape(percent: Int) -> Str {
+  0..=49    => "▄"
+  50..=89   => "▗█▖"
+  90..=114  => "▟█▙"
+  115..=139 => "▗███▖"
+  140..=189 => "▟███▙"
+  else      => "▟█████▙"
+}
+
+fn draw_load(edit frame: Frame, layout: Layout, at: Size, load: Load) {
+  match load.fate {
+    :landed => draw_chest(edit frame, layout, at, 0)
+    :spilled => layout.put_in_lane(edit frame, at, layout.row(load.chest.seabed), "$.$ .$", gold)
+    :in_water => {
+      row = layout.row(load.depth)
+      draw_chest(edit frame, layout, at, row)
+      percent = 100 * physics.lift(load.air, load.depth) / (load.chest.weight * force.kg)
+      layout.put_in_lane(
+        edit frame,
+        at,
+        row - 1,
+        if load.air == 0 { "▁" } else { bag_shape(percent) },
+        canvas,
+      )
+    }
+  }
+}
+
+fn draw_chest(edit frame: Frame, layout: Layout, at: Size, row: Int) {
+  style = Style { color: :black, background: gold, bold: true }
+  frame.put(layout.centre(at) - 1, row, "[{letter(at)}]", style)
+}

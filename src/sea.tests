@@ -1,0 +1,35 @@
+import ./load { Order }
+import ./wrecks
+
+// The picture of a wreck after some turns, at the smallest size.
+fn picture(wreck: Size, turns: [List<Order>]) -> List<Text> {
+  var dive = wrecks.all[wreck].start_dive(), frame = Frame.new((min_width, min_height))
+  for orders in turns { dive.take_turn(orders) }
+  draw(edit frame, dive.loads)
+  frame.text().lines().map(line => Text(line))
+}
+
+fn row_with(picture: [Text], text: Str) -> Text {
+  picture.first_where(row => row.contains(text)) else panic("{text} isn't in the picture")
+}
+
+test "each chest is drawn beside the mark for its depth" {
+  wreck = each(0..wrecks.all.size)
+  for at, chest in wrecks.all[wreck].chests {
+    expect row_with(picture(wreck, []), "[{letter(at)}]").trim().starts_with("{chest.seabed} m")
+  }
+}
+
+test "a bag that's left alone swells as it rises" {
+  expect row_with(picture(0, [[60]]), "▟█▙") != "" and row_with(picture(0, [[65]]), "▟███▙") != ""
+}
+
+test "a landed chest is on deck, and a spilled one leaves coins on the seabed" {
+  expect picture(0, [[65], [-15]])[0].contains("[A]")
+  expect row_with(picture(0, [[65], [0]]), "$").starts_with("10 m")
+}
+
+test "a chain is solid when it's taut, and dotted when it's slack" {
+  expect row_with(picture(4, []), "[A]").contains("]──")
+  expect row_with(picture(4, [[0, 125]]), "[A]").contains("]┄┄")
+}
