@@ -19,3 +19,6 @@ SPEC.md is a brief, so these were decided here.
 - Air is counted in whole litres, as measured at the surface.
 - A chest on the seabed holds its partner down, but never drags it below the chain's reach.
 - A chain is unhooked when either of its chests surfaces, whether it lands or spills.
+- After a spill the other chests can still be raised, but the wreck isn't cleared.
+- A dive is kept while the list of wrecks is open, and dropped if another wreck is chosen.
+- Par is the length of one known solution. It may be possible to beat it.

@@ -1,7 +1,48 @@
 // The state of the whole game. This module knows nothing about the terminal.
-import ./attempt { Attempt }
+import ./attempt { Attempt, Command, Stars }
 import ./wrecks
 
-pub type App { pub attempt: Attempt }
+pub type Screen = chart | dive
 
-pub fn App.new() -> App { App { attempt: Attempt.new(wrecks.all[0]) } }
+// `stars` has the best result at each wreck. `attempt` is at the wreck whose position is `moored`,
+// and is kept while the player looks at the chart.
+pub type App {
+  pub readonly screen: Screen = :chart,
+  pub readonly highlighted: Size = 0,
+  pub readonly stars: List<Stars>,
+  pub readonly attempt: Attempt,
+  moored: Size = 0,
+}
+
+pub fn App.new() -> App {
+  App { stars: List.filled(wrecks.all.size, 0), attempt: Attempt.new(wrecks.all[0]) }
+}
+
+pub fn App.highlight(edit self, wreck: Size) {
+  require wreck < wrecks.all.size
+
+  @highlighted = wreck
+}
+
+// Dives on the highlighted wreck, or goes back to the dive there if it isn't over.
+pub fn App.dive(edit self) {
+  if @highlighted != @moored or @attempt.dive.is_over() {
+    @moored = @highlighted
+    @restart()
+  }
+
+  @screen = :dive
+}
+
+pub fn App.restart(edit self) { @attempt = Attempt.new(wrecks.all[@moored]) }
+
+// Once a wreck is cleared, the chart suggests the next one.
+pub fn App.show_chart(edit self) {
+  if @attempt.dive.is_cleared() and @moored + 1 < wrecks.all.size { @highlighted = @moored + 1 }
+  @screen = :chart
+}
+
+pub fn App.apply(edit self, command: Command) {
+  @attempt.apply(command)
+  @stars[@moored] = max(@stars[@moored], @attempt.stars())
+}

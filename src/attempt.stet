@@ -4,6 +4,10 @@ import ./entry { Digit, Entry }
 import ./load { Order, letter }
 import ./wrecks { Wreck }
 
+pub const max_stars = 2
+
+pub type Stars = Int where 0 <= it <= max_stars
+
 // There's an entry for each load. `notice` says why the last key did nothing, or is empty.
 pub type Attempt {
   pub readonly wreck: Wreck,
@@ -25,6 +29,12 @@ pub type Command =
 
 pub fn Attempt.new(wreck: Wreck) -> Attempt {
   Attempt { wreck, dive: wreck.start_dive(), entries: List.filled(wreck.chests.size, Entry {}) }
+}
+
+// One star for clearing the wreck, and another for doing it within par.
+pub fn Attempt.stars(self) -> Stars {
+  if not @dive.is_cleared() { return 0 }
+  if @dive.log.size <= @wreck.par() { 2 } else { 1 }
 }
 
 pub fn Attempt.apply(edit self, command: Command) {

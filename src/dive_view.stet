@@ -1,6 +1,7 @@
 // The screen for a dive, and the keys that give orders.
 import extra/term_ui as ui
 import extra/tui { Key, Mods, Style }
+import ./app { App }
 import ./attempt { Attempt, Command }
 import ./entry { Digit }
 import ./gauges
@@ -16,7 +17,12 @@ table tone_style(tone: Tone) -> Style {
   :bad     => styles.bad
 }
 
-pub fn show(edit attempt: Attempt) {
+pub fn show(edit app: App) {
+  show_attempt(app.attempt)
+  handle_keys(edit app)
+}
+
+fn show_attempt(attempt: Attempt) {
   title(attempt)
   ui.with_size((columns, rows) => ui.column(height: :fill, () => {
     // The log needs the other half. On a narrow terminal, the numbers matter more than the picture.
@@ -32,12 +38,17 @@ pub fn show(edit attempt: Attempt) {
   }))
 
   status(attempt)
+}
 
+fn handle_keys(edit app: App) {
   ui.intercept_keys(event => {
     :key(key, mods) = event else return false
-    attempt.apply(command_for(key, mods) else return false)
+    app.apply(command_for(key, mods) else return false)
     true
   })
+
+  if ui.is_pressed(:char('r'), help: "restart") { app.restart() }
+  if ui.is_pressed(:char('w'), help: "wrecks") or ui.is_pressed(:escape) { app.show_chart() }
 }
 
 fn command_for(key: Key, mods: Mods) -> Command? {
@@ -84,9 +95,15 @@ fn status(attempt: Attempt) {
   if not attempt.notice.is_empty() {
     ui.label(attempt.notice, style: styles.bad)
   } else if dive.is_cleared() {
-    ui.label("All the gold is aboard!", style: styles.good)
+    ui.label(
+      "{styles.star_row(attempt.stars())}  All the gold is aboard! Press w for the next wreck.",
+      style: styles.good,
+    )
   } else if dive.is_over() {
-    ui.label("Some of the gold is lost.", style: styles.bad)
+    ui.label(
+      "Some of the gold is lost. The log shows why. Press r to dive again.",
+      style: styles.bad,
+    )
   } else {
     ui.label("Type litres to add, or -litres to vent. Enter goes on, Space takes the turn.")
   }

@@ -1,12 +1,17 @@
-// What the screen shows, and what each key does.
+// Chooses the screen to show, and handles the keys that work on all of them.
 import extra/term_ui as ui
 import ./app { App }
+import ./chart_view
 import ./dive_view
 
 // This runs again after every key or timer, so change the state only inside a handler, such as
 // `if ui.is_pressed(…)` or `if ui.every(…)`.
 pub fn show(edit app: App) {
-  dive_view.show(edit app.attempt)
+  match app.screen {
+    :chart => chart_view.show(edit app)
+    :dive => dive_view.show(edit app)
+  }
+
   if ui.is_pressed(:char('q'), help: "quit") { ui.quit() }
   ui.key_help()
 }

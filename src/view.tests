@@ -1,5 +1,9 @@
 // A Session runs the view with no terminal.
 
+import ./wrecks
+
+const down = "\x1b[B"
+
 type Game { app: App, session: ui.Session }
 
 fn Game.new(size: (Int, Int) = (80, 24)) -> Game {
@@ -13,9 +17,10 @@ fn Game.press(edit self, keys: Str) -> Text {
   frame.text()
 }
 
+// The screen after these keys are typed at the first wreck.
 fn screen_after(keys: Str) -> Text {
   var game = Game.new()
-  game.press(keys)
+  game.press("\r{keys}")
 }
 
 test "a dive shows everything that the lift depends on, and where the air is" {
@@ -40,10 +45,42 @@ test "a refusal is shown until the next key" {
 test "a narrow terminal keeps the numbers, and leaves out the picture" {
   var narrow = Game.new((60, 24))
   expect screen_after("").contains("[A]")
-  expect not narrow.press("").contains("[A]") and narrow.press("").contains("A  30 kg   10 m")
+  expect not narrow.press("\r").contains("[A]") and narrow.press("").contains("A  30 kg   10 m")
 }
 
 test "a screen of any size can be drawn" (columns: u8, rows: u8) {
   var game = Game.new((Int(columns), Int(rows)))
-  _ = game.press("65\r")
+  _ = game.press("")
+  _ = game.press("\r65\r")
+}
+
+test "every wreck can be cleared from the keyboard, for all the stars" {
+  var game = Game.new()
+  for wreck in wrecks.all {
+    expect game.press("\r").contains(wreck.name)
+    for orders in wreck.plan {
+      loads = game.app.attempt.dive.loads
+      for at, order in orders {
+        if loads[at].fate is :in_water { _ = game.press("{order}\r") }
+      }
+    }
+
+    expect game.press("").contains("All the gold is aboard")
+    _ = game.press("w")
+  }
+
+  expect game.press("").contains("16 of 16 stars")
+}
+
+test "a slow dive earns less, and a worse dive doesn't take a star away" {
+  var game = Game.new()
+  expect game.press("\r 65 -15 ").contains("★☆  All the gold")
+  expect game.press("r99 ").contains("Some of the gold is lost")
+  expect game.press("w").contains("1 of 16 stars")
+}
+
+test "a dive waits while the chart is open, unless another wreck is chosen" {
+  expect screen_after("65 w\r").contains("Turn 2, par 2")
+  expect screen_after("65 w{down}\r").contains("Turn 1, par 3")
+  expect screen_after("65 r").contains("tank 100 L")
 }

@@ -1,12 +1,16 @@
 // The wrecks, in the order that teaches the game.
 import ./dive { Dive }
 import ./load { Chest, Order }
-import ./physics { Litres }
+import ./physics { Depth, Litres }
 
 // `plan` is one way to clear the wreck, with the orders for each turn. It sets the par.
 pub data Wreck { name: Text, tip: Text, tank: Litres, chests: List<Chest>, plan: List<List<Order>> }
 
 pub fn Wreck.par(self) -> Size { @plan.size }
+
+pub fn Wreck.depth(self) -> Depth {
+  @chests.map(chest => chest.seabed).max() else panic("a wreck has a chest")
+}
 
 pub fn Wreck.start_dive(self) -> Dive { Dive.new(@tank, @chests) }
 

@@ -29,7 +29,7 @@ fn main() {
   terminal = Exec.stream(child, :input) else panic("it has no terminal")
   var screen = tui.Pane.new(80, 24, 0)
   wait_for(terminal, edit screen, "The Rowing Boat")
-  terminal.add("65\r-15\r".bytes)
+  terminal.add("\r65\r-15\r".bytes)
   wait_for(terminal, edit screen, "All the gold is aboard")
   terminal.add("q".bytes)
 
