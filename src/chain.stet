@@ -21,6 +21,14 @@ pub fn between(left: Load, right: Load) -> Depth? {
   if left.fate is :in_water and right.fate is :in_water { left.chest.chain } else { none }
 }
 
+// The position of the load that this one is chained to, and the chain's length.
+pub fn partner(loads: [Load], at: Size) -> (Size, Depth)? {
+  require at < loads.size
+
+  if at > 0 and between(loads[at - 1], loads[at]) is some(length) { return (at - 1, length) }
+  (at + 1, try between(loads[at], try loads.get(at + 1)))
+}
+
 // The metres that `upper` can gain on `lower` before the chain is taut.
 pub fn slack(upper: Load, lower: Load, length: Depth) -> Int {
   length - (lower.depth - upper.depth)

@@ -33,6 +33,20 @@ pub fn Dive.is_over(self) -> Bool { @loads.all(each => each.fate is not :in_wate
 
 pub fn Dive.is_cleared(self) -> Bool { @loads.all(each => each.fate is :landed) }
 
+// Finds a load that can never rise again, because the whole tank wouldn't lift it or its partner.
+// A dive can be hopeless in subtler ways, which this doesn't notice.
+pub fn Dive.stranded(self) -> Size? {
+  for at, each in @loads {
+    if each.fate is not :in_water or @could_lift(each) { continue }
+    if chain.partner(@loads, at) is some((other, _)) and @could_lift(@loads[other]) { continue }
+    return at
+  }
+
+  none
+}
+
+fn Dive.could_lift(self, each: Load) -> Bool { each.own_spare(@stored) > 0 }
+
 fn air_drawn(orders: [Order]) -> Int { orders.sum(order => max(order, 0)) }
 
 // Air that's vented from one bag is gone, so it doesn't help to fill another in the same turn.

@@ -50,3 +50,15 @@ test "a bag can tow a chest that its own air would never lift" {
   dive.take_turn([0, 0])
   expect dive.loads[1].depth == 5 and dive.log[2][1].tug == 0
 }
+
+test "a chest is stranded once the rest of the tank wouldn't lift it" {
+  var enough = two_chests(), short = two_chests()
+  enough.take_turn([79, 0])
+  short.take_turn([80, 0])
+  expect enough.stranded() is none and short.stranded() == 1
+}
+
+test "a chest isn't stranded while its partner could tow it" {
+  chests = [Chest { weight: 30, seabed: 10, chain: 10 }, Chest { weight: 40, seabed: 20 }]
+  expect Dive.new(61, chests).stranded() is none and Dive.new(60, chests).stranded() == 0
+}

@@ -5,6 +5,7 @@ import ./app { App }
 import ./attempt { Attempt, Command }
 import ./entry { Digit }
 import ./gauges
+import ./load { letter }
 import ./log { Line, Tone }
 import ./sea
 import ./styles
@@ -104,6 +105,8 @@ fn status(attempt: Attempt) {
       "Some of the gold is lost. The log shows why. Press r to dive again.",
       style: styles.bad,
     )
+  } else if dive.stranded() is some(at) {
+    ui.label("The tank can no longer lift {letter(at)}. Press r to dive again.", style: styles.bad)
   } else {
     ui.label("Type litres to add, or -litres to vent. Enter goes on, Space takes the turn.")
   }

@@ -87,14 +87,9 @@ fn tug_reason(moves: [Move], upper_at: Size) -> Line {
   Line { text: "  {sum} = {force.text(lower.tug)} kg", tone: :tug }
 }
 
-// The position of the load that this one was chained to as the turn began, and the chain's length.
+// The chain that the load had as the turn began.
 fn partner(moves: [Move], at: Size) -> (Size, Depth)? {
-  if at > 0 and chain.between(moves[at - 1].before, moves[at].before) is some(length) {
-    return (at - 1, length)
-  }
-
-  right = try moves.get(at + 1)
-  (at + 1, try chain.between(moves[at].before, right.before))
+  chain.partner(moves.map(move => move.before), at)
 }
 
 fn landing_reason(at: Size, move: Move) -> Line {

@@ -84,3 +84,7 @@ test "a dive waits while the chart is open, unless another wreck is chosen" {
   expect screen_after("65 w{down}\r").contains("Turn 1, par 3")
   expect screen_after("65 r").contains("tank 100 L")
 }
+
+test "the player is told when there's too little air left" {
+  expect screen_after("50 -50 ").contains("The tank can no longer lift A.")
+}

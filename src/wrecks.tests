@@ -2,7 +2,7 @@ test "each wreck is cleared by its plan, with its own tank, in exactly its par" 
   wreck = all[each(0..all.size)]
   var dive = wreck.start_dive()
   for orders in wreck.plan {
-    expect not dive.is_over()
+    expect not dive.is_over() and dive.stranded() is none
     dive.take_turn(orders)
   }
 
