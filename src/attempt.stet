@@ -1,10 +1,10 @@
 // A dive as the player runs it: the orders that are being typed, and what's said about them.
 import ./dive { Dive, Refusal }
 import ./entry { Digit, Entry }
-import ./load { Order, letter }
+import ./load { Move, Order, letter }
 import ./wrecks { Wreck }
 
-pub const max_stars = 2
+pub const max_stars = 3
 
 pub type Stars = Int where 0 <= it <= max_stars
 
@@ -15,6 +15,8 @@ pub type Attempt {
   pub readonly entries: List<Entry>,
   pub readonly selected: Size = 0,
   pub readonly notice: Text = "",
+  pub readonly is_slate_out: Bool = false,
+  has_used_slate: Bool = false,
 }
 
 pub type Command =
@@ -26,15 +28,23 @@ pub type Command =
   | next_bag
   | confirm  // goes on to the next bag, or takes the turn after the last one
   | take_turn
+  | toggle_slate
 
 pub fn Attempt.new(wreck: Wreck) -> Attempt {
   Attempt { wreck, dive: wreck.start_dive(), entries: List.filled(wreck.chests.size, Entry {}) }
 }
 
-// One star for clearing the wreck, and another for doing it within par.
+// One star for clearing the wreck, one for doing it within par, and one for doing it in your head.
 pub fn Attempt.stars(self) -> Stars {
   if not @dive.is_cleared() { return 0 }
-  if @dive.log.size <= @wreck.par() { 2 } else { 1 }
+  1 + [@dive.log.size <= @wreck.par(), not @has_used_slate].count(is_earned => is_earned)
+}
+
+// What the slate shows: the turn that the typed orders would give, or none if they'd be refused.
+pub fn Attempt.forecast(self) -> List<Move>? {
+  var trial = copy @dive
+  trial.take_turn(@orders()) catch _ { return none }
+  trial.log.last()
 }
 
 pub fn Attempt.apply(edit self, command: Command) {
@@ -52,6 +62,7 @@ pub fn Attempt.apply(edit self, command: Command) {
     :next_bag => @select_bag(1)
     :confirm => if @bags().last() == @selected { @take_turn() } else { @select_bag(1) }
     :take_turn => @take_turn()
+    :toggle_slate => (@is_slate_out, @has_used_slate) = (not @is_slate_out, true)
   }
 }
 

@@ -43,3 +43,12 @@ test "no commands select a chest that's out of the water" (commands: List<Comman
     expect attempt.dive.is_over() or attempt.dive.loads[attempt.selected].fate is :in_water
   }
 }
+
+test "the slate foretells exactly the turn that's then taken" (commands: List<Command>) {
+  var attempt = after(Sim.below(wrecks.all.size), commands)
+  if attempt.dive.is_over() { return }
+
+  (forecast, turns) = (attempt.forecast(), attempt.dive.log.size)
+  attempt.apply(:take_turn)
+  expect attempt.dive.log.get(turns) == forecast
+}

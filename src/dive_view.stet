@@ -35,7 +35,11 @@ fn show_attempt(attempt: Attempt) {
       gauges.show(attempt)
     })
 
-    dive_log(attempt)
+    if attempt.is_slate_out and not attempt.dive.is_over() {
+      slate(attempt)
+    } else {
+      dive_log(attempt)
+    }
   }))
 
   status(attempt)
@@ -48,6 +52,7 @@ fn handle_keys(edit app: App) {
     true
   })
 
+  if ui.is_pressed(:char('s'), help: "slate") { app.apply(:toggle_slate) }
   if ui.is_pressed(:char('r'), help: "restart") { app.restart() }
   if ui.is_pressed(:char('w'), help: "wrecks") or ui.is_pressed(:escape) { app.show_chart() }
 }
@@ -84,6 +89,18 @@ fn dive_log(attempt: Attempt) {
   ui.scroll_list("log", turns.size + 1, follows_end: true, takes_focus: false, item: item => {
     if item == 0 { return ui.text(attempt.wreck.tip) }
     show_lines(log.lines("Turn {item}", turns[item - 1]))
+  })
+}
+
+// Takes the log's place, and does the coming turn's sums for the player.
+fn slate(attempt: Attempt) {
+  ui.scroll("slate", takes_focus: false, children: () => {
+    match attempt.forecast() {
+      some(moves) => show_lines(log.lines("Slate", moves))
+      none => ui.label("The tank or a bag hasn't the air for those orders.", style: styles.bad)
+    }
+
+    ui.label("That's only a forecast. Press s to put the slate away.", style: styles.muted)
   })
 }
 

@@ -69,14 +69,14 @@ test "every wreck can be cleared from the keyboard, for all the stars" {
     _ = game.press("w")
   }
 
-  expect game.press("").contains("16 of 16 stars")
+  expect game.press("").contains("24 of 24 stars")
 }
 
 test "a slow dive earns less, and a worse dive doesn't take a star away" {
   var game = Game.new()
-  expect game.press("\r 65 -15 ").contains("★☆  All the gold")
+  expect game.press("\r 65 -15 ").contains("★★☆  All the gold")
   expect game.press("r99 ").contains("Some of the gold is lost")
-  expect game.press("w").contains("1 of 16 stars")
+  expect game.press("w").contains("2 of 24 stars")
 }
 
 test "a dive waits while the chart is open, unless another wreck is chosen" {
@@ -87,4 +87,13 @@ test "a dive waits while the chart is open, unless another wreck is chosen" {
 
 test "the player is told when there's too little air left" {
   expect screen_after("50 -50 ").contains("The tank can no longer lift A.")
+}
+
+test "the slate does the sums before the turn is taken, at the cost of a star" {
+  var game = Game.new()
+  forecast = game.press("\r65 s")
+  expect forecast.contains("+13 1/3  SPILLS") and forecast.contains("Turn 2, par 2")
+  expect game.press("-99").contains("hasn't the air")
+  expect game.press("\x7f\x7f15").contains("+3 1/3  lands")
+  expect game.press("s ").contains("★★☆  All the gold")
 }
