@@ -8,6 +8,7 @@ pub type Screen = chart | dive
 // and is kept while the player looks at the chart.
 pub type App {
   pub readonly screen: Screen = :chart,
+  pub is_reading_rules: Bool = false,
   pub readonly highlighted: Size = 0,
   pub readonly stars: List<Stars>,
   pub readonly attempt: Attempt,

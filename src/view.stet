@@ -3,13 +3,20 @@ import extra/term_ui as ui
 import ./app { App }
 import ./chart_view
 import ./dive_view
+import ./rules_view
 
 // This runs again after every key or timer, so change the state only inside a handler, such as
 // `if ui.is_pressed(…)` or `if ui.every(…)`.
 pub fn show(edit app: App) {
-  match app.screen {
-    :chart => chart_view.show(edit app)
-    :dive => dive_view.show(edit app)
+  if app.is_reading_rules {
+    rules_view.show(edit app)
+  } else {
+    match app.screen {
+      :chart => chart_view.show(edit app)
+      :dive => dive_view.show(edit app)
+    }
+
+    if ui.is_pressed(:char('?'), help: "rules") { app.is_reading_rules = true }
   }
 
   if ui.is_pressed(:char('q'), help: "quit") { ui.quit() }

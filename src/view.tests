@@ -51,7 +51,7 @@ test "a narrow terminal keeps the numbers, and leaves out the picture" {
 test "a screen of any size can be drawn" (columns: u8, rows: u8) {
   var game = Game.new((Int(columns), Int(rows)))
   _ = game.press("")
-  _ = game.press("\r65\r")
+  for keys in ["\r65\r", "s", "?"] { _ = game.press(keys) }
 }
 
 test "every wreck can be cleared from the keyboard, for all the stars" {
@@ -96,4 +96,25 @@ test "the slate does the sums before the turn is taken, at the cost of a star" {
   expect game.press("-99").contains("hasn't the air")
   expect game.press("\x7f\x7f15").contains("+3 1/3  lands")
   expect game.press("s ").contains("★★☆  All the gold")
+}
+
+test "the rules fit on one screen, and the dive is as it was afterward" {
+  rules = screen_after("6?5")
+  expect rules.contains("Pressure is 1 bar") and rules.contains("scroll the log")
+  expect screen_after("6?5?") == screen_after("6") and screen_after("6?\x1b") == screen_after("6")
+}
+
+test "no keys or clicks upset the game" (choices: List<u8>) {
+  var game = Game.new()
+  _ = game.press("")
+  for choice in choices.first_items(60) {
+    events = game.session.active_events().filter(event => event is not :key(:char('q'), _))
+    if choice < 128 {
+      game.session.send_event(events[choice % events.size])
+    } else {
+      game.session.send_keys(["1", "5", "90", "-", " ", "\r", "\t", "\x7f"][choice % 8])
+    }
+
+    expect game.press("").contains("quit")
+  }
 }

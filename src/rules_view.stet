@@ -1,0 +1,63 @@
+// The page that explains the rules and the keys.
+import extra/term_ui as ui
+import ./app { App }
+import ./styles
+
+data Topic { title: Text, body: Text }
+
+const topics = [
+  Topic {
+    title: "Lift",
+    body: "Pressure is 1 bar, plus 1 for each 10 m. A bag lifts its litres ÷ bar in kg. "
+      + "What's left after the chest's weight is its spare lift.",
+  },
+  Topic {
+    title: "Moving",
+    body: "Your orders are carried out, and then each chest rises 5 m for every 10 kg spare, or "
+      + "part of 10. It sinks 5 m for every full 10 kg that it's short.",
+  },
+  Topic {
+    title: "Landing",
+    body: "A chest that surfaces with 10 kg or less to spare lands. With more, it spills. "
+      + "So stop it at 5 m, and vent.",
+  },
+  Topic {
+    title: "Chains",
+    body: "Take the lower chest's spare from the upper's, less 10 kg for each 5 m of slack. If "
+      + "anything is left, half of it is the tug, which the upper chest gives to the lower. A chest "
+      + "that stays on the seabed just holds the other at the chain's end. A chain is unhooked when "
+      + "either chest surfaces.",
+  },
+  Topic {
+    title: "Air",
+    body: "Vented air is gone for good, and so is a bag's air at the surface.",
+  },
+  Topic {
+    title: "Stars",
+    body: "One for all the gold, one for par, and one for not using the slate.",
+  },
+  Topic {
+    title: "Keys",
+    body: "Type litres to add, or - and litres to vent. Arrows choose a bag. Enter goes to the "
+      + "next bag, and takes the turn after the last. Space takes it at once. Page Up and Page Down "
+      + "scroll the log.",
+  },
+]
+
+pub fn show(edit app: App) {
+  ui.panel("How to lift gold", height: :fill, padding: (1, 0), children: () => {
+    ui.scroll(
+      "rules",
+      () => for topic in topics {
+        ui.row(() => {
+          ui.label(topic.title, style: styles.gold, width: :fixed(9))
+          ui.text(topic.body, width: :fill)
+        })
+      },
+    )
+  })
+
+  if ui.is_pressed(:escape, help: "back") or ui.is_pressed(:char('?')) {
+    app.is_reading_rules = false
+  }
+}
