@@ -1,14 +1,23 @@
 // The screen for a dive, and the keys that give orders.
+import bytes { Bytes, encode_to, try_decode }
 import extra/term_ui as ui
 import extra/tui { Key, Mods, Style }
 import ./app { App }
 import ./attempt { Attempt, Command }
+import ./dive { Dive }
 import ./entry { Digit }
 import ./gauges
 import ./load { letter }
 import ./log { Line, Tone }
+import ./replay { FrameNumber }
 import ./sea
 import ./styles
+
+const frame_time = 70ms
+
+type Playback { frame: FrameNumber = 0 }
+
+Playback is Bytes
 
 table tone_style(tone: Tone) -> Style {
   :heading => styles.muted
@@ -28,9 +37,7 @@ fn show_attempt(attempt: Attempt) {
   ui.with_size((columns, rows) => ui.column(height: :fill, () => {
     // The log needs the other half. On a narrow terminal, the numbers matter more than the picture.
     ui.row(height: :fixed(max(rows / 2 + 1, sea.min_height)), gap: 1, () => {
-      if columns > sea.min_width + gauges.width {
-        ui.canvas((edit frame) => sea.draw(edit frame, attempt.dive.loads))
-      }
+      if columns > sea.min_width + gauges.width { picture(attempt.dive) }
 
       gauges.show(attempt)
     })
@@ -81,6 +88,24 @@ fn title(attempt: Attempt) {
     ui.spacer()
     ui.label("Turn {turn}, par {attempt.wreck.par()}")
   })
+}
+
+// The playback is named after the turn, so each new turn starts it again. Keys never wait for it.
+fn picture(dive: Dive) {
+  ui.with_state(
+    "playback",
+    "turn {dive.log.size}",
+    Playback {},
+    try_decode<Playback>,
+    encode_to<Playback>,
+    (edit playback) => {
+      if playback.frame < replay.last_frame and ui.every("frame", frame_time) {
+        playback.frame += 1
+      }
+
+      ui.canvas((edit frame) => sea.draw(edit frame, replay.figures(dive, playback.frame)))
+    },
+  )
 }
 
 // The wreck's tip comes first, and then an item for each turn.

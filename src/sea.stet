@@ -1,9 +1,9 @@
 // The picture of a dive: the boat, the stepped seabed, and each chest in a lane of its own.
 import extra/tui { Color, Frame, Style }
 import ./chain
-import ./force
 import ./load { Load, letter }
-import ./physics { Depth, step }
+import ./physics { step }
+import ./replay { Figure }
 
 // Two rows of sky, the waves, a row for each step of the deepest wreck, and the seabed.
 pub const min_height = 12
@@ -40,7 +40,7 @@ fn Layout.new(frame: Frame, loads: [Load]) -> Layout {
   }
 }
 
-fn Layout.row(self, depth: Depth) -> Int { surface_row + depth / step * @rows_per_step }
+fn Layout.row(self, metres: Int) -> Int { surface_row + (metres * @rows_per_step).ceil_div(step) }
 
 fn Layout.lane_start(self, at: Size) -> Int { ruler_width + at * @lane_width }
 
@@ -61,13 +61,14 @@ fn Layout.put_in_lane(self, edit frame: Frame, at: Size, row: Int, text: Str, co
   @put(edit frame, @centre(at) - text.char_count() / 2, row, text, color)
 }
 
-pub fn draw(edit frame: Frame, loads: [Load]) {
+pub fn draw(edit frame: Frame, figures: [Figure]) {
+  loads = figures.map(figure => figure.load)
   layout = Layout.new(frame, loads)
   draw_water(edit frame, layout)
   draw_seabed(edit frame, layout, loads)
   draw_boat(edit frame, layout, loads.size)
-  for at in 1..loads.size { draw_chain(edit frame, layout, loads, at) }
-  for at, each in loads { draw_load(edit frame, layout, at, each) }
+  for at in 1..loads.size { draw_chain(edit frame, layout, figures, at) }
+  for at, figure in figures { draw_figure(edit frame, layout, at, figure) }
 }
 
 fn draw_water(edit frame: Frame, layout: Layout) {
@@ -103,11 +104,16 @@ fn draw_boat(edit frame: Frame, layout: Layout, lane_count: Size) {
 }
 
 // Draws the chain between the load at `at` and the one on its left. It's dotted if it has slack.
-fn draw_chain(edit frame: Frame, layout: Layout, loads: [Load], at: Size) {
-  (left, right) = (loads[at - 1], loads[at])
-  length = chain.between(left, right) else return
-  (across, down) = if (left.depth - right.depth).abs() == length { ("─", "│") } else { ("┄", "┆") }
-  (left_row, right_row) = (layout.row(left.depth), layout.row(right.depth))
+fn draw_chain(edit frame: Frame, layout: Layout, figures: [Figure], at: Size) {
+  (left, right) = (figures[at - 1], figures[at])
+  length = chain.between(left.load, right.load) else return
+  (across, down) = if (left.metres - right.metres).abs() == length {
+    ("─", "│")
+  } else {
+    ("┄", "┆")
+  }
+
+  (left_row, right_row) = (layout.row(left.metres), layout.row(right.metres))
 
   bend = layout.lane_start(at)
   for column in layout.centre(at - 1)..layout.centre(at) {
@@ -133,23 +139,26 @@ table bag_shape(percent: Int) -> Str {
   else      => "▟█████▙"
 }
 
-fn draw_load(edit frame: Frame, layout: Layout, at: Size, load: Load) {
-  match load.fate {
+fn draw_figure(edit frame: Frame, layout: Layout, at: Size, figure: Figure) {
+  row = layout.row(figure.metres)
+  if figure.bubbles is some(metres) {
+    layout.put_in_lane(edit frame, at, max(layout.row(metres) - 2, surface_row), "°o°", foam)
+  }
+
+  match figure.load.fate {
     :landed => draw_chest(edit frame, layout, at, 0)
-    :spilled => layout.put_in_lane(edit frame, at, layout.row(load.chest.seabed), "$.$ .$", gold)
+    :spilled => layout.put_in_lane(edit frame, at, row, "$.$ .$", gold)
     :in_water => {
-      row = layout.row(load.depth)
       draw_chest(edit frame, layout, at, row)
-      percent = 100 * physics.lift(load.air, load.depth) / (load.chest.weight * force.kg)
-      layout.put_in_lane(
-        edit frame,
-        at,
-        row - 1,
-        if load.air == 0 { "▁" } else { bag_shape(percent) },
-        canvas,
-      )
+      layout.put_in_lane(edit frame, at, row - 1, bag(figure), canvas)
     }
   }
+}
+
+// The bag swells metre by metre as it rises.
+fn bag(figure: Figure) -> Str {
+  if figure.load.air == 0 { return "▁" }
+  bag_shape(1000 * figure.load.air / ((10 + figure.metres) * figure.load.chest.weight))
 }
 
 fn draw_chest(edit frame: Frame, layout: Layout, at: Size, row: Int) {

@@ -5,7 +5,7 @@ import ./wrecks
 fn picture(wreck: Size, turns: [List<Order>]) -> List<Text> {
   var dive = wrecks.all[wreck].start_dive(), frame = Frame.new((min_width, min_height))
   for orders in turns { dive.take_turn(orders) }
-  draw(edit frame, dive.loads)
+  draw(edit frame, replay.figures(dive, replay.last_frame))
   frame.text().lines().map(line => Text(line))
 }
 

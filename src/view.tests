@@ -118,3 +118,15 @@ test "no keys or clicks upset the game" (choices: List<u8>) {
     expect game.press("").contains("quit")
   }
 }
+
+test "a turn is played back in the picture, and then the screen is still" {
+  var game = Game.new()
+  expect game.press("\r65 ").lines().any(line => line.starts_with("10 m") and line.contains("[A]"))
+  for _ in 0..20 {
+    game.session.advance(70ms)
+    _ = game.press("")
+  }
+
+  expect game.press("").lines().any(line => line.starts_with(" 5 m") and line.contains("[A]"))
+  expect game.session.next_timeout() is none
+}
