@@ -40,11 +40,11 @@ pub fn Attempt.stars(self) -> Stars {
   1 + [@dive.log.size <= @wreck.par(), not @has_used_slate].count(is_earned => is_earned)
 }
 
-// What the slate shows: the turn that the typed orders would give, or none if they'd be refused.
-pub fn Attempt.forecast(self) -> List<Move>? {
+// What the slate shows: the turn that the typed orders would give. It fails if they'd be refused.
+pub fn Attempt.forecast(self) -> List<Move> {
   var trial = copy @dive
-  trial.take_turn(@orders()) catch _ { return none }
-  trial.log.last()
+  trial.take_turn(@orders())
+  trial.log[trial.log.size - 1]
 }
 
 pub fn Attempt.apply(edit self, command: Command) {
@@ -96,7 +96,7 @@ fn Attempt.take_turn(edit self) {
   if @bags().first() is some(first) { @selected = first }
 }
 
-fn Attempt.explain(self, reason: Refusal) -> Text {
+pub fn Attempt.explain(self, reason: Refusal) -> Text {
   match reason {
     :not_in_tank(wanted) => "That takes {wanted} L, and the tank has only {@dive.stored} L."
     :not_in_bag(at) => "Bag {letter(at)} has only {@dive.loads[at].air} L to vent."

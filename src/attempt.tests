@@ -48,7 +48,8 @@ test "the slate foretells exactly the turn that's then taken" (commands: List<Co
   var attempt = after(Sim.below(wrecks.all.size), commands)
   if attempt.dive.is_over() { return }
 
-  (forecast, turns) = (attempt.forecast(), attempt.dive.log.size)
+  turns = attempt.dive.log.size
+  forecast: List<Move>? = some(attempt.forecast()) catch _ { none }
   attempt.apply(:take_turn)
   expect attempt.dive.log.get(turns) == forecast
 }

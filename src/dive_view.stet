@@ -17,7 +17,7 @@ const frame_time = 70ms
 
 type Playback { frame: FrameNumber = 0 }
 
-Playback is Bytes
+Playback is Bytes { is_saved = false }
 
 table tone_style(tone: Tone) -> Style {
   :heading => styles.muted
@@ -115,16 +115,19 @@ fn dive_log(attempt: Attempt) {
     if item == 0 { return ui.text(attempt.wreck.tip) }
     show_lines(log.lines("Turn {item}", turns[item - 1]))
   })
+
+  // A new turn is brought into view even if the player had scrolled back.
+  if ui.has_changed("turns", "{turns.size}") { ui.scroll_to("log", turns.size + 1) }
 }
 
 // Takes the log's place, and does the coming turn's sums for the player.
 fn slate(attempt: Attempt) {
   ui.scroll("slate", takes_focus: false, children: () => {
-    match attempt.forecast() {
-      some(moves) => show_lines(log.lines("Slate", moves))
-      none => ui.label("The tank or a bag hasn't the air for those orders.", style: styles.bad)
+    moves = attempt.forecast() catch reason {
+      return ui.label("Slate: {attempt.explain(reason)}", style: styles.bad)
     }
 
+    show_lines(log.lines("Slate", moves))
     ui.label("That's only a forecast. Press s to put the slate away.", style: styles.muted)
   })
 }
@@ -139,7 +142,7 @@ fn status(attempt: Attempt) {
     ui.label(attempt.notice, style: styles.bad)
   } else if dive.is_cleared() {
     ui.label(
-      "{styles.star_row(attempt.stars())}  All the gold is aboard! Press w for the next wreck.",
+      "{styles.star_row(attempt.stars())}  All the gold is aboard! Press w to choose a wreck.",
       style: styles.good,
     )
   } else if dive.is_over() {

@@ -22,8 +22,8 @@ pub fn show(attempt: Attempt) {
     air_bar(attempt.dive)
     air_sum(attempt.dive)
     ui.spacer()
-    ui.label("Spare lift = air ÷ bar - weight.", style: styles.muted)
-    ui.label("Up to 10 kg: 5 m, or a soft landing", style: styles.muted)
+    ui.label("Spare kg = air ÷ bar - weight", style: styles.muted)
+    ui.label("Rise 5 m per 10 kg. Land with ≤ 10.", style: styles.muted)
   })
 }
 

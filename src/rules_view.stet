@@ -23,10 +23,10 @@ const topics = [
   },
   Topic {
     title: "Chains",
-    body: "Take the lower chest's spare from the upper's, less 10 kg for each 5 m of slack. If "
-      + "anything is left, half of it is the tug, which the upper chest gives to the lower. A chest "
-      + "that stays on the seabed just holds the other at the chain's end. A chain is unhooked when "
-      + "either chest surfaces.",
+    body: "Take the smaller spare from the larger, less 10 kg for each 5 m that the stronger "
+      + "chest can gain before the chain is taut. Half of what's left is the tug, which it gives to "
+      + "the weaker. A chest that ends up on the seabed just holds the other at the chain's end. A "
+      + "chain is unhooked when either chest surfaces.",
   },
   Topic {
     title: "Air",

@@ -93,7 +93,7 @@ test "the slate does the sums before the turn is taken, at the cost of a star" {
   var game = Game.new()
   forecast = game.press("\r65 s")
   expect forecast.contains("+13 1/3  SPILLS") and forecast.contains("Turn 2, par 2")
-  expect game.press("-99").contains("hasn't the air")
+  expect game.press("-99").contains("Slate: Bag A has only 65 L to vent.")
   expect game.press("\x7f\x7f15").contains("+3 1/3  lands")
   expect game.press("s ").contains("★★☆  All the gold")
 }
@@ -129,4 +129,11 @@ test "a turn is played back in the picture, and then the screen is still" {
 
   expect game.press("").lines().any(line => line.starts_with(" 5 m") and line.contains("[A]"))
   expect game.session.next_timeout() is none
+}
+
+test "the log scrolls back to the tip, and a new turn returns it to the end" {
+  var game = Game.new()
+  expect not game.press("\r      ").contains("At 10 m the water")
+  expect game.press("\x1b[5~\x1b[5~").contains("At 10 m the water")
+  expect game.press(" ").contains("Turn 7  order")
 }
