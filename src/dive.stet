@@ -65,6 +65,7 @@ fn Dive.refusal(self, orders: [Order]) -> Refusal? {
 // Carries out one order for each load, and then moves all the loads at once.
 pub fn Dive.take_turn(edit self, orders: [Order]) {
   require orders.size == @loads.size
+  claim never panics
   claim succeeds == (old self).can_obey(orders)
   claim if fails { identical(self, old self) }
 
