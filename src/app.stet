@@ -1,5 +1,6 @@
 // The state of the whole game. This module knows nothing about the terminal.
 import ./attempt { Attempt, Command, Stars }
+import ./replay { FrameNumber }
 import ./wrecks
 
 pub type Screen = chart | dive
@@ -12,6 +13,7 @@ pub type App {
   pub readonly highlighted: Size = 0,
   pub readonly stars: List<Stars>,
   pub readonly attempt: Attempt,
+  pub readonly replay_frame: FrameNumber = replay.last_frame,
   moored: Size = 0,
 }
 
@@ -44,6 +46,17 @@ pub fn App.show_chart(edit self) {
 }
 
 pub fn App.apply(edit self, command: Command) {
+  turns = @attempt.dive.log.size
   @attempt.apply(command)
+  if @attempt.dive.log.size > turns { @replay_frame = 0 }
   @stars[@moored] = max(@stars[@moored], @attempt.stars())
+}
+
+// Keys never wait for a replay.
+pub fn App.is_replaying(self) -> Bool { @replay_frame < replay.last_frame }
+
+pub fn App.advance_replay(edit self) {
+  require @is_replaying()
+
+  @replay_frame += 1
 }

@@ -1,10 +1,8 @@
 // The screen for a dive, and the keys that give orders.
-import bytes { Bytes, encode_to, try_decode }
 import extra/term_ui as ui
 import extra/tui { Key, Mods, Style }
 import ./app { App }
 import ./attempt { Attempt, Command }
-import ./dive { Dive }
 import ./entry { Digit }
 import ./gauges
 import ./load { letter }
@@ -15,10 +13,6 @@ import ./styles
 
 const frame_time = 70ms
 
-type Playback { frame: FrameNumber = 0 }
-
-Playback is Bytes { is_saved = false }
-
 table tone_style(tone: Tone) -> Style {
   :heading => styles.muted
   :sums    => styles.plain
@@ -28,16 +22,19 @@ table tone_style(tone: Tone) -> Style {
 }
 
 pub fn show(edit app: App) {
-  show_attempt(app.attempt)
+  show_attempt(app.attempt, app.replay_frame)
   handle_keys(edit app)
+  if app.is_replaying() and ui.every("replay", frame_time) { app.advance_replay() }
 }
 
-fn show_attempt(attempt: Attempt) {
+fn show_attempt(attempt: Attempt, replay_frame: FrameNumber) {
   title(attempt)
   ui.with_size((columns, rows) => ui.column(height: :fill, () => {
     // The log needs the other half. On a narrow terminal, the numbers matter more than the picture.
     ui.row(height: :fixed(max(rows / 2 + 1, sea.min_height)), gap: 1, () => {
-      if columns > sea.min_width + gauges.width { picture(attempt.dive) }
+      if columns > sea.min_width + gauges.width {
+        ui.canvas((edit frame) => sea.draw(edit frame, replay.figures(attempt.dive, replay_frame)))
+      }
 
       gauges.show(attempt)
     })
@@ -88,24 +85,6 @@ fn title(attempt: Attempt) {
     ui.spacer()
     ui.label("Turn {turn}, par {attempt.wreck.par()}")
   })
-}
-
-// The playback is named after the turn, so each new turn starts it again. Keys never wait for it.
-fn picture(dive: Dive) {
-  ui.with_state(
-    "playback",
-    "turn {dive.log.size}",
-    Playback {},
-    try_decode<Playback>,
-    encode_to<Playback>,
-    (edit playback) => {
-      if playback.frame < replay.last_frame and ui.every("frame", frame_time) {
-        playback.frame += 1
-      }
-
-      ui.canvas((edit frame) => sea.draw(edit frame, replay.figures(dive, playback.frame)))
-    },
-  )
 }
 
 // The wreck's tip comes first, and then an item for each turn.
