@@ -1,4 +1,5 @@
 import ./dive { Dive }
+import ./helpers { read_force }
 import ./load { Chest, Load, Order }
 
 // The log of the last of these turns.
@@ -57,4 +58,34 @@ test "a tug shows its sum" {
     == "  B on the seabed anchors A: 10 - 0 that the chain allows = 10 kg"
   expect last_turn(chained, [[50, 270]])[3]
     == "  B tugs A: (50 - (-5) - 40 for slack) ÷ 2 = 7 1/2 kg"
+}
+
+// Works out the left side of a tug's line, as a player who was checking it would.
+fn evaluate(sum: Str) -> Int {
+  var bare = Text(sum)
+  for noise in ["÷ 2", "(", ")", "for slack", "that the chain allows"] {
+    bare = bare.replace(noise, "")
+  }
+
+  terms = bare.split_text(" - ").map(written => read_force(written.trim()))
+  difference = terms[0] - terms[1..].sum()
+  if sum.contains("÷ 2") { difference / 2 } else { difference }
+}
+
+test "the sum that's printed for a tug comes to the tug that was applied" (fills: List<(u8, u8)>) {
+  chests = [Chest { weight: 36, seabed: 25, chain: 10 }, Chest { weight: 30, seabed: 35 }]
+  var dive = Dive.new(9999, chests)
+  for (left, right) in fills.first_items(15) {
+    if dive.loads.any(each => each.fate is not :in_water) { return }
+    dive.take_turn([Int(left) - dive.loads[0].air, Int(right) - dive.loads[1].air])
+
+    moves = dive.log[dive.log.size - 1]
+    reasons = lines("", moves).filter(line => line.tone is :tug)
+    expect reasons.size == if moves[0].tug == 0 { 0 } else { 1 }
+    for reason in reasons {
+      (sum, answer) = (reason.text.cut(':').1 else panic("it has no colon")).cut('=')
+      expect evaluate(sum) == moves[0].tug.abs()
+      expect answer == " {force.text(moves[0].tug.abs())} kg"
+    }
+  }
 }
