@@ -22,3 +22,5 @@ SPEC.md is a brief, so these were decided here.
 - After a spill the other chests can still be raised, but the wreck isn't cleared.
 - A dive is kept while the list of wrecks is open, and dropped if another wreck is chosen.
 - Par is the length of one known solution. It may be possible to beat it.
+- The warning that a chest can't be lifted is never wrong, but doesn't catch every hopeless dive.
+- On a terminal under 80 columns wide, the picture is left out.

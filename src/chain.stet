@@ -87,6 +87,7 @@ pub fn move_all(loads: [Load], orders: [Order]) -> List<Move> {
   moves
 }
 
+// The lifts are even, so halving their difference loses nothing.
 proof fn pair_tugs_fairly(left: Move, right: Move) {
   require left.before.can_take(left.order) and right.before.can_take(right.order)
   require left.follows_the_rules() and right.follows_the_rules()
