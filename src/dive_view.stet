@@ -30,8 +30,8 @@ pub fn show(edit app: App) {
 fn show_attempt(attempt: Attempt, replay_frame: FrameNumber) {
   title(attempt)
   ui.with_size((columns, rows) => ui.column(height: :fill, () => {
-    // The log needs the other half. On a narrow terminal, the numbers matter more than the picture.
-    ui.row(height: :fixed(max(rows / 2 + 1, sea.min_height)), gap: 1, () => {
+    // The log needs the rest. On a narrow terminal, the numbers matter more than the picture.
+    ui.row(height: :fixed(sea.height_within(rows * 3 / 5)), gap: 1, () => {
       if columns > sea.min_width + gauges.width {
         ui.canvas((edit frame) => sea.draw(edit frame, replay.figures(attempt.dive, replay_frame)))
       }

@@ -6,7 +6,7 @@ import ./physics { step }
 import ./replay { Figure }
 
 // Two rows of sky, the waves, a row for each step of the deepest wreck, and the seabed.
-pub const min_height = 12
+const min_height = 12
 pub const min_width = 44
 
 const surface_row = 2
@@ -28,6 +28,12 @@ const canvas: Color = :numbered(208)
 const timber: Color = :numbered(94)
 const sand = Style { color: :numbered(180), background: :numbered(137) }
 const rock = Style { color: :numbered(95), background: :numbered(58) }
+
+// The tallest picture that fits in so many rows and gives each step the same number of them.
+pub fn height_within(rows: Size) -> Size {
+  steps = physics.max_depth / step
+  min_height + max(rows - min_height, 0) / steps * steps
+}
 
 // Where things go in a frame of some size.
 type Layout { rows_per_step: Int, lane_width: Int }

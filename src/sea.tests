@@ -33,3 +33,7 @@ test "a chain is solid when it's taut, and dotted when it's slack" {
   expect row_with(picture(4, []), "[A]").contains("]──")
   expect row_with(picture(4, [[0, 125]]), "[A]").contains("]┄┄")
 }
+
+test "the picture grows by a row for each step at a time" {
+  expect [0, 12, 19, 20, 27, 28].map(rows => height_within(rows)) == [12, 12, 12, 20, 20, 28]
+}
