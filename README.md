@@ -18,7 +18,7 @@ Try the first wreck, whose 30 kg chest lies at 10 m. Press Enter to dive. Type `
 
 | Key | What it does |
 |-|-|
-| Digits, `+`, `-`, Backspace | Type the selected bag's order |
+| Digits, `+`, `-`, Backspace | Type the selected bag's order, in whole litres |
 | Arrows, Tab | Choose a bag |
 | Enter | Go to the next bag, or take the turn after the last |
 | Space | Take the turn now |

@@ -8,7 +8,7 @@ pub const max_stars = 3
 
 pub type Stars = Int where 0 <= it <= max_stars
 
-// There's an entry for each load. `notice` says why the last key did nothing, or is empty.
+// There's an entry for each load. `notice` says what was wrong with the last key, or is empty.
 pub type Attempt {
   pub readonly wreck: Wreck,
   pub readonly dive: Dive,
@@ -23,6 +23,7 @@ pub type Command =
   | digit(Digit)
   | add
   | vent
+  | stray(Char)  // a character that has no place in an order
   | backspace
   | previous_bag
   | next_bag
@@ -52,11 +53,10 @@ pub fn Attempt.apply(edit self, command: Command) {
 
   @notice = ""
   match command {
-    :digit(digit) => if not @entries[@selected].type_digit(digit) {
-      @notice = "No tank holds that much."
-    }
-    :add => @entries[@selected].is_vent = false
-    :vent => @entries[@selected].is_vent = true
+    :digit(digit) => @entries[@selected].type_digit(digit)
+    :add => @entries[@selected].type_sign(:plus)
+    :vent => @entries[@selected].type_sign(:minus)
+    :stray(key) => @entries[@selected].type_stray("{key}")
     :backspace => @entries[@selected].backspace()
     :previous_bag => @select_bag(-1)
     :next_bag => @select_bag(1)
@@ -64,6 +64,8 @@ pub fn Attempt.apply(edit self, command: Command) {
     :take_turn => @take_turn()
     :toggle_slate => (@is_slate_out, @has_used_slate) = (not @is_slate_out, true)
   }
+
+  if @entries[@selected].order() is none { @notice = @explain(:mistyped(@selected)) }
 }
 
 // The positions of the loads that are still in the water.
@@ -82,13 +84,17 @@ fn Attempt.select_bag(edit self, offset: Int) {
   @selected = bags[(place + offset).floor_mod(bags.size)]
 }
 
-fn Attempt.orders(self) -> List<Order> { @entries.map(each => each.order()) }
+fn Attempt.orders(self) -> List<Order> {
+  var orders = List<Order>()
+  for at, each in @entries { orders.push(each.order() else fail Refusal.mistyped(at)) }
+  orders
+}
 
 // Orders that are refused stay on the screen, to be corrected.
 fn Attempt.take_turn(edit self) {
   @dive.take_turn(@orders()) catch reason {
     @notice = @explain(reason)
-    if reason is :not_in_bag(at) { @selected = at }
+    if reason is :mistyped(at) | :not_in_bag(at) { @selected = at }
     return
   }
 
@@ -98,6 +104,9 @@ fn Attempt.take_turn(edit self) {
 
 pub fn Attempt.explain(self, reason: Refusal) -> Text {
   match reason {
+    :mistyped(at) if @entries[at].has_too_many_digits() => "No tank holds that much."
+    :mistyped(at) =>
+      "Bag {letter(at)} takes one whole number of litres. Use Backspace to correct it."
     :not_in_tank(wanted) => "That takes {wanted} L, and the tank has only {@dive.stored} L."
     :not_in_bag(at) => "Bag {letter(at)} has only {@dive.loads[at].air} L to vent."
     :out_of_water(at) => "Bag {letter(at)} is out of the water."

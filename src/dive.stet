@@ -18,7 +18,7 @@ pub type Dive {
   claim chain.are_in_reach(@loads)
 
 // Why a turn can't be taken. A Size is the position of a load.
-pub type Refusal = not_in_tank(wanted: Int) | not_in_bag(Size) | out_of_water(Size)
+pub type Refusal = mistyped(Size) | not_in_tank(wanted: Int) | not_in_bag(Size) | out_of_water(Size)
 
 pub fn Dive.new(tank: Litres, chests: [Chest]) -> Dive {
   require chain.are_paired(chests)

@@ -3,7 +3,6 @@ import extra/term_ui as ui
 import extra/tui { Key, Mods, Style }
 import ./app { App }
 import ./attempt { Attempt, Command }
-import ./entry { Digit }
 import ./gauges
 import ./load { letter }
 import ./log { Line, Tone }
@@ -51,8 +50,12 @@ fn show_attempt(attempt: Attempt, replay_frame: FrameNumber) {
 
 fn handle_keys(edit app: App) {
   ui.intercept_keys(event => {
-    :key(key, mods) = event else return false
-    app.apply(command_for(key, mods) else return false)
+    match event {
+      :key(key, mods) => app.apply(command_for(key, mods) else return false)
+      :paste(text) => for key in text.trim().chars { app.apply(typing(key)) }
+      else => return false
+    }
+
     true
   })
 
@@ -66,15 +69,23 @@ fn command_for(key: Key, mods: Mods) -> Command? {
   if mods is not :plain { return none }
 
   match key {
-    :char('+') => :add
-    :char('-') => :vent
+    // These are shortcuts, and aren't typed into an order.
+    :char('s' | 'r' | 'w' | '?' | 'q') => none
     :char(' ') => :take_turn
-    :char(other) => :digit(try Digit.of(try other.to_digit(10)))
+    :char(other) => typing(other)
     :backspace => :backspace
     :up | :left => :previous_bag
     :down | :right | :tab => :next_bag
     :enter => :confirm
     else => none
+  }
+}
+
+fn typing(key: Char) -> Command {
+  match key {
+    '+' => :add
+    '-' => :vent
+    else => if key.to_digit(10) is some(digit) { :digit(digit) } else { :stray(key) }
   }
 }
 

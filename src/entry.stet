@@ -1,33 +1,71 @@
-// An order as it's being typed for one bag.
+// An order as it's being typed for one bag. No key is dropped, since what's left of "6.5" or "60+5"
+// would be another order.
 import ./load { Order }
 import ./physics { Litres }
 
 pub type Digit = Int where 0 <= it <= 9
 
-// `litres` is none until a digit has been typed.
-pub data Entry { is_vent: Bool = false, litres: Litres? = none }
-
-// Returns false if the number would be more than any tank holds.
-pub fn Entry.type_digit(edit self, digit: Digit) -> Bool {
-  @litres = Litres.of((@litres else 0) * 10 + digit) else return false
-  true
+pub table Sign | text: Str {
+  plus         | "+"
+  minus        | "-"
 }
 
-// Takes off the last digit, or the minus if there are no digits.
+pub data Entry {
+  sign: Sign = :plus,
+  litres: Litres? = none,   // none until a digit has been typed
+  late_sign: Sign? = none,  // one that came after the digits, which counts if nothing follows it
+  stray: Text = "",         // all from the first key that can't be part of a whole number of litres
+}
+
+pub fn Entry.type_digit(edit self, digit: Digit) {
+  if @stray.is_empty()
+      and @late_sign is none
+      and Litres.of((@litres else 0) * 10 + digit) is some(litres) {
+    @litres = litres
+  } else {
+    @type_stray("{digit}")
+  }
+}
+
+pub fn Entry.type_sign(edit self, sign: Sign) {
+  if not @stray.is_empty() {
+    @type_stray(sign.text)
+  } else if @litres is none {
+    @sign = sign
+  } else {
+    @late_sign = sign
+  }
+}
+
+pub fn Entry.type_stray(edit self, keys: Str) {
+  if @late_sign.take() is some(sign) { @stray.add(sign.text) }
+  @stray.add(keys)
+}
+
+// Takes off the last character that's shown.
 pub fn Entry.backspace(edit self) {
+  if @stray.pop() is not none { return }
+
+  @sign = @late_sign.take() else @sign
   match @litres {
-    none => @is_vent = false
+    none => @sign = :plus
     some(litres) => @litres = if litres < 10 { none } else { litres / 10 }
   }
 }
 
-// A bag that has nothing typed for it is left alone.
-pub fn Entry.order(self) -> Order {
+// Returns none if the entry is mistyped. A bag that has nothing typed for it is left alone.
+pub fn Entry.order(self) -> Order? {
+  if not @stray.is_empty() { return none }
+
   litres = @litres else 0
-  if @is_vent { -litres } else { litres }
+  if @shown_sign() is :minus { -litres } else { litres }
 }
 
+pub fn Entry.has_too_many_digits(self) -> Bool { @stray.get(0) is some(key) and key.is_digit() }
+
 pub fn Entry.text(self) -> Text {
-  litres = @litres else return if @is_vent { "-" } else { "" }
-  if @is_vent { "-{litres}" } else { "+{litres}" }
+  litres = @litres else return if @sign is :minus { "-{@stray}" } else { @stray }
+  "{@shown_sign().text}{litres}{@stray}"
 }
+
+fn Entry.shown_sign(self) -> Sign { @late_sign else @sign }

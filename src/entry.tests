@@ -1,20 +1,74 @@
+// In `keys`, a < is Backspace.
+fn typed(keys: Str) -> Entry {
+  var entry = Entry {}
+  for key in keys.bytes {
+    match key {
+      '0'..='9' => entry.type_digit(key - '0')
+      '+' => entry.type_sign(:plus)
+      '-' => entry.type_sign(:minus)
+      '<' => entry.backspace()
+      else => entry.type_stray("{Char(key)}")
+    }
+  }
+
+  entry
+}
+
 test "the order is the number that's shown" (order: Order) {
-  var entry = Entry { is_vent: order < 0 }
-  for digit in "{order.abs()}".bytes { expect entry.type_digit(digit - '0') }
+  entry = typed("{order}")
   expect entry.order() == order and entry.text().to_int() == order
 }
 
-test "a fifth digit is refused, and leaves the number as it was" {
-  var entry = Entry { litres: 1234 }
-  expect not entry.type_digit(5) and entry.order() == 1234
+test "a fifth digit spoils the order, until it's taken off" {
+  expect typed("12345").order() is none and typed("12345").has_too_many_digits()
+  expect typed("12345<").order() == 1234
 }
 
 test "Backspace takes off the digits, and then the minus" {
-  var entry = Entry { is_vent: true, litres: 45 }
+  var entry = typed(each("-45", "45-"))
   for expected in ["-4", "-", "", ""] {
     entry.backspace()
     expect entry.text() == expected
   }
 
   expect entry.order() == 0
+}
+
+test "a fraction or a sum is shown as it was typed, and isn't an order" {
+  keys = each("+6.5", "-6,5", ".5", "-1/2", "+60+5", "+70-5", "+6x5")
+  expect typed(keys).text() == keys
+  expect typed(keys).order() is none and not typed(keys).has_too_many_digits()
+}
+
+expect typed("6.5<<").order() == 6 and typed("70-5<<").order() == 70
+
+// What a person would take these keys to mean: one whole number, whose last sign counts.
+fn meaning(keys: Str) -> Int? {
+  digits = keys.trim_chars(ascii_set("+-"))
+  litres = if digits.is_empty() { 0 } else { try digits.parse_digits(10) }
+  if litres > 9999 { return none }
+  if keys.bytes.last_where(key => key is '+' | '-') == '-' { -litres } else { litres }
+}
+
+// Every way to press up to five of these keys.
+fn sequences(keys: [Str]) -> List<Text> {
+  var all: List<Text> = [""]
+  for _ in 0..5 {
+    all = [Text()] + all.flat_map(start => keys.map(key => "{start}{key}"))
+  }
+
+  all
+}
+
+test "any five keys give the order that they spell, or none" {
+  for keys in sequences(["0", "1", "9", "+", "-", "."]) {
+    expect (keys, typed(keys).order().map(order => Int(order))) == (keys, meaning(keys))
+  }
+}
+
+test "however it's corrected, an order is what the screen shows" {
+  for keys in sequences(["0", "9", "+", "-", ".", "<"]) {
+    entry = typed(keys)
+    if entry.order() is some(order) { expect (keys, meaning(entry.text())) == (keys, order) }
+  }
 }

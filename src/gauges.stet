@@ -9,6 +9,7 @@ import ./physics
 import ./styles
 
 pub const width = 35
+const order_width = 5
 
 const stored_style = Style { color: :cyan }
 const bagged_style = Style { color: :yellow }
@@ -48,12 +49,21 @@ fn bag_row(attempt: Attempt, at: Size) {
 }
 
 fn order_field(attempt: Attempt, at: Size) -> Run {
-  typed = attempt.entries[at].text().pad_start(5)
+  typed = fitted(attempt.entries[at].text())
   if at == attempt.selected {
     Run { text: "▸{typed} ", style: Style { reverse: true, bold: true } }
   } else {
     Run { text: " {typed} " }
   }
+}
+
+// Only a mistyped order can be too long. Its end is shown, since that's what Backspace takes off.
+fn fitted(order: Str) -> Text {
+  if order.char_count() <= order_width { return order.pad_start(order_width) }
+
+  var shown = "…"
+  for key in order.char_list().last_items(order_width - 1) { shown.push_char(key) }
+  shown
 }
 
 fn chain_rows(dive: Dive) {

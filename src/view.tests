@@ -42,6 +42,36 @@ test "a refusal is shown until the next key" {
   expect not screen_after("500\r\x7f").contains("the tank has only")
 }
 
+test "a decimal point isn't dropped, and the turn waits until it's taken off" {
+  var game = Game.new()
+  refused = game.press("\r6.5{each("", "\r", " ")}")
+  expect refused.contains("A  30 kg   10 m   2    0 L ▸ +6.5") and refused.contains("Turn 1, par 2")
+  expect refused.contains("Bag A takes one whole number of litres.")
+  expect game.press("\x7f\x7f\r").contains("tank 94 L  bags 6  vented 0")
+}
+
+test "no other slip is turned into an order either" {
+  keys = each("6,5", "6/2", "6½", "6+5", "6*5", "6O", "−5", "\x1b[200~6.5\x1b[201~")
+  screen = screen_after("{keys}\r")
+  expect screen.contains("Turn 1, par 2") and screen.contains("one whole number of litres")
+}
+
+test "a fifth digit doesn't leave an order for the first four" {
+  var game = Game.new()
+  screen = game.press("{down.repeat(5)}\r12345 ")
+  expect screen.contains("tank 1260 L") and screen.contains("No tank holds that much.")
+  expect screen.contains("▸…2345")
+}
+
+test "a mistyped order holds up every bag and the slate, and is selected" {
+  var game = Game.new()
+  screen = game.press("{down}\r45\r1.5\ts ")
+  expect screen.contains("0 L    +45") and screen.contains("0 L ▸ +1.5")
+  expect screen.contains("Slate: Bag B takes one whole") and screen.contains("tank 200 L")
+}
+
+expect screen_after("\x1b[200~65\n\x1b[201~\r") == screen_after("65\r")
+
 test "a narrow terminal keeps the numbers, and leaves out the picture" {
   var narrow = Game.new((60, 24))
   expect screen_after("").contains("[A]")
