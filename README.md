@@ -35,11 +35,12 @@ These hold for any dive and any orders:
 - The air that's stored, bagged and vented always adds up to the tank. The tank is never refilled, and the vented total never falls.
 - A turn is refused only if the tank or a bag hasn't the air, or the bag is out of the water, and then nothing changes. Otherwise each bag gets exactly its order. No orders can crash a turn.
 - A chain never stretches. It pulls equally on both chests, and only if it ends the turn taut or its upper chest surfaces. Nothing tugs a chest that has no chain.
+- A tug is exactly the size that the rules page says.
 - The numbers that are recorded for the log are the ones that moved the chests, and earlier turns are never rewritten.
 
 ## What's only tested
 - Every wreck can be cleared with its tank, in par. A test types a solution to each one into the game.
-- The exact size of a tug, the log's wording and advice, and how fractions are written.
+- The log's wording and advice, and how fractions are written.
 - The keys, the picture, the slate, the stars, and the warning that a chest can no longer be lifted.
 
 ## The code

@@ -1,6 +1,6 @@
 // How two chained chests tug on one another. A chain that would otherwise be stretched passes just
 // enough lift from the upper chest to the lower one to keep them within its length.
-import ./force { Force }
+import ./force { Force, kg }
 import ./load { Chest, Load, Move, Order }
 import ./physics { Depth, lift_per_metre }
 
@@ -74,13 +74,17 @@ fn tug_on(loads: [Load], orders: [Order], at: Size) -> Force {
 pub fn move_all(loads: [Load], orders: [Order]) -> List<Move> {
   proved require loads.size == orders.size and are_in_reach(loads)
   proved require every at, each in loads { each.can_take(orders[at]) }
-  claim result.size == loads.size and are_fair_tugs(result)
+  claim result.size == loads.size and are_fair_tugs(result) and are_exact_tugs(result)
   claim every at, move in result {
     move.before == loads[at] and move.order == orders[at] and move.follows_the_rules()
   }
 
   moves = List.filled_by(loads.size, at => loads[at].moved(orders[at], tug_on(loads, orders, at)))
   prove every at in 1..moves.size { is_fair_tug(moves[at - 1], moves[at]) } by {
+    pair_tugs_fairly(moves[at - 1], moves[at])
+  }
+
+  prove every at in 1..moves.size { is_exact_tug(moves[at - 1], moves[at]) } by {
     pair_tugs_fairly(moves[at - 1], moves[at])
   }
 
@@ -97,6 +101,7 @@ proof fn pair_tugs_fairly(left: Move, right: Move) {
     or (left.tug == tug_on_left(left.before, left.order, right.before, right.order)
       and right.tug == -left.tug)
   claim is_fair_tug(left, right)
+  claim is_exact_tug(left, right)
 }
 
 pub spec fn are_in_reach(loads: [Load]) -> Bool {
@@ -131,4 +136,33 @@ pub spec fn are_fair_tugs(moves: [Move]) -> Bool {
         or (at + 1 < moves.size and move.before.chest.chain is not none)
         or (at > 0 and moves[at - 1].before.chest.chain is not none)
     }
+}
+
+// The rules page's sum for what `strong` gives to `weak`, which has no more spare lift of its own.
+spec fn is_tug_of_the_rules(strong: Move, weak: Move, length: Int) -> Bool {
+  (strong_spare, weak_spare) = (strong.spare - strong.tug, weak.spare - weak.tug)
+  if weak.after.depth == weak.after.chest.seabed {
+    // The strong chest keeps only the lift that takes it to the chain's end.
+    to_chains_end = strong.before.depth - (weak.after.depth - length)
+    weak.tug == max(strong_spare - 2 * kg * to_chains_end, 0)
+  } else {
+    can_gain = length - (weak.before.depth - strong.before.depth)
+    2 * weak.tug == max(strong_spare - weak_spare - 2 * kg * can_gain, 0)
+  }
+}
+
+spec fn is_exact_tug(left: Move, right: Move) -> Bool {
+  length = left.before.chest.chain else return true
+  if left.before.depth == 0 or right.before.depth == 0 { return true }
+
+  if left.spare - left.tug >= right.spare - right.tug {
+    is_tug_of_the_rules(left, right, length)
+  } else {
+    is_tug_of_the_rules(right, left, length)
+  }
+}
+
+// Every chain that's still hooked on passes just the lift that the rules page says.
+pub spec fn are_exact_tugs(moves: [Move]) -> Bool {
+  every at in 1..moves.size { is_exact_tug(moves[at - 1], moves[at]) }
 }

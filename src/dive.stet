@@ -80,6 +80,10 @@ pub fn Dive.take_turn(edit self, orders: [Order]) {
       and leads_to(@log[@log.size - 1], old @loads, orders, @loads)
   }
 
+  // Those rules take each tug as given, so these say what it has to be.
+  claim if succeeds { chain.are_fair_tugs(@log[@log.size - 1]) }
+  claim if succeeds { chain.are_exact_tugs(@log[@log.size - 1]) }
+
   if @refusal(orders) is some(reason) { fail reason }
 
   moves = chain.move_all(@loads, orders)
