@@ -36,12 +36,13 @@ These hold for any dive and any orders:
 - A turn is refused only if the tank or a bag hasn't the air, or the bag is out of the water, and then nothing changes. Otherwise each bag gets exactly its order. No orders can crash a turn.
 - A chain never stretches. It pulls equally on both chests, and only if it ends the turn taut or its upper chest surfaces. Nothing tugs a chest that has no chain.
 - A tug is exactly the size that the rules page says.
+- A chest is found to be past lifting exactly when its bag's air and the whole tank wouldn't lift it, and the same goes for any chest that it's chained to. No orders can ever raise it after that.
 - The numbers that are recorded for the log are the ones that moved the chests, and earlier turns are never rewritten.
 
 ## What's only tested
 - Every wreck can be cleared with its tank, in par. A test types a solution to each one into the game.
 - The log's wording and advice, and how fractions are written.
-- The keys, the picture, the slate, the stars, and the warning that a chest can no longer be lifted.
+- The keys, the picture, the slate, the stars, and that the warning about a chest that's past lifting is shown.
 
 ## The code
 | In src/ | What's there |

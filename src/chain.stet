@@ -108,7 +108,7 @@ pub spec fn are_in_reach(loads: [Load]) -> Bool {
   every at in 1..loads.size { is_in_reach(loads[at - 1], loads[at]) }
 }
 
-spec fn is_in_reach(left: Load, right: Load) -> Bool {
+pub spec fn is_in_reach(left: Load, right: Load) -> Bool {
   length = left.chest.chain else return true
   right.chest.chain is none
     and (left.chest.seabed - right.chest.seabed).abs() <= length
@@ -117,7 +117,7 @@ spec fn is_in_reach(left: Load, right: Load) -> Bool {
 
 // What a chain may do in a turn. It pulls equally both ways, and only when it ends up taut or its
 // upper chest leaves the water.
-spec fn is_fair_tug(left: Move, right: Move) -> Bool {
+pub spec fn is_fair_tug(left: Move, right: Move) -> Bool {
   length = left.before.chest.chain else return true
   if left.before.depth == 0 or right.before.depth == 0 { return left.tug == 0 and right.tug == 0 }
 
@@ -151,7 +151,7 @@ spec fn is_tug_of_the_rules(strong: Move, weak: Move, length: Int) -> Bool {
   }
 }
 
-spec fn is_exact_tug(left: Move, right: Move) -> Bool {
+pub spec fn is_exact_tug(left: Move, right: Move) -> Bool {
   length = left.before.chest.chain else return true
   if left.before.depth == 0 or right.before.depth == 0 { return true }
 
@@ -165,4 +165,14 @@ spec fn is_exact_tug(left: Move, right: Move) -> Bool {
 // Every chain that's still hooked on passes just the lift that the rules page says.
 pub spec fn are_exact_tugs(moves: [Move]) -> Bool {
   every at in 1..moves.size { is_exact_tug(moves[at - 1], moves[at]) }
+}
+
+// If neither chest has lift of its own to spare, a chain doesn't give any to either of them.
+pub proof fn lifts_nothing_by_itself(left: Move, right: Move) {
+  require left.follows_the_rules() and right.follows_the_rules()
+  require left.before.chest.chain is not none and is_in_reach(left.before, right.before)
+  require is_fair_tug(left, right) and is_exact_tug(left, right)
+  claim if left.spare - left.tug <= 0 and right.spare - right.tug <= 0 {
+    left.spare <= 0 and right.spare <= 0
+  }
 }

@@ -36,7 +36,14 @@ pub fn Dive.is_cleared(self) -> Bool { @loads.all(each => each.fate is :landed) 
 // Finds a load that can never rise again, because the whole tank wouldn't lift it or its partner.
 // A dive can be hopeless in subtler ways, which this doesn't notice.
 pub fn Dive.stranded(self) -> Size? {
+  claim if result is some(at) { at < @loads.size and is_stuck(@loads, @stored, at) }
+  claim if result is none {
+    every at in 0..@loads.size { not is_stuck(@loads, @stored, at) }
+  }
+
   for at, each in @loads {
+    invariant every earlier in 0..at { not is_stuck(@loads, @stored, earlier) }
+
     if each.fate is not :in_water or @could_lift(each) { continue }
     if chain.partner(@loads, at) is some((other, _)) and @could_lift(@loads[other]) { continue }
     return at
@@ -45,7 +52,11 @@ pub fn Dive.stranded(self) -> Size? {
   none
 }
 
-fn Dive.could_lift(self, each: Load) -> Bool { each.own_spare(@stored) > 0 }
+fn Dive.could_lift(self, each: Load) -> Bool {
+  claim if each.depth > 0 { result == not is_too_heavy(each, @stored) }
+
+  each.own_spare(@stored) > 0
+}
 
 fn air_drawn(orders: [Order]) -> Int { orders.sum(order => max(order, 0)) }
 
@@ -84,13 +95,30 @@ pub fn Dive.take_turn(edit self, orders: [Order]) {
   claim if succeeds { chain.are_fair_tugs(@log[@log.size - 1]) }
   claim if succeeds { chain.are_exact_tugs(@log[@log.size - 1]) }
 
+  // A chest that `stranded` finds doesn't rise and is still stuck, so no later turn raises it.
+  claim every at, before in old @loads {
+    if is_stuck(old @loads, old @stored, at) {
+      @loads[at].depth >= before.depth and is_stuck(@loads, @stored, at)
+    }
+  }
+
   if @refusal(orders) is some(reason) { fail reason }
 
   moves = chain.move_all(@loads, orders)
+  spec before = @loads
+  spec stored = @stored
 
   @stored -= air_drawn(orders)
   @vented += moves.sum(move => move.vented())
   @loads = moves.map(move => move.after)
+  prove every at in 0..moves.size {
+    if is_stuck(before, stored, at) {
+      @loads[at].depth >= before[at].depth and is_stuck(@loads, @stored, at)
+    }
+  } by {
+    stays_stuck(moves, before, stored, orders, @loads, @stored, at)
+  }
+
   @log.push(moves)
 }
 
@@ -108,5 +136,60 @@ spec fn leads_to(moves: [Move], before: [Load], orders: [Order], after: [Load]) 
       and move.order == orders[at]
       and move.after == after[at]
       and move.follows_the_rules()
+  }
+}
+
+// Whether the load is in the water, and would be too heavy with all this air added to its bag.
+spec fn is_too_heavy(each: Load, stored: Int) -> Bool {
+  each.depth > 0 and 10 * (each.air + stored) <= each.chest.weight * (10 + each.depth)
+}
+
+// Whether the load is too heavy, and so is any that it's still chained to.
+spec fn is_stuck(loads: [Load], stored: Int, at: Int) -> Bool {
+  0 <= at < loads.size
+    and is_too_heavy(loads[at], stored)
+    and (at == 0 or loads[at - 1].chest.chain is none or cannot_tow(loads[at - 1], stored))
+    and (at + 1 == loads.size or loads[at].chest.chain is none or cannot_tow(loads[at + 1], stored))
+}
+
+spec fn cannot_tow(each: Load, stored: Int) -> Bool {
+  each.depth == 0 or is_too_heavy(each, stored)
+}
+
+// A stuck load has no lift of its own to spare, and nor has its partner. So it can only stay or
+// sink, which squeezes its air further.
+proof fn stays_stuck(
+  moves: [Move],
+  before: [Load],
+  stored: Int,
+  orders: [Order],
+  after: [Load],
+  left: Int,
+  at: Int,
+) {
+  require leads_to(moves, before, orders, after) and chain.are_in_reach(before)
+  require chain.are_fair_tugs(moves) and chain.are_exact_tugs(moves)
+  require left == stored - orders.sum(order => max(order, 0)) and left >= 0
+  claim if is_stuck(before, stored, at) {
+    after[at].depth >= before[at].depth and is_stuck(after, left, at)
+  }
+
+  if not is_stuck(before, stored, at) { return }
+  prove every order in orders { order <= stored - left }
+  heavy_load_stays_down(moves[at], stored, left)
+  if at > 0 and before[at - 1].chest.chain is not none {
+    heavy_load_stays_down(moves[at - 1], stored, left)
+    chain.lifts_nothing_by_itself(moves[at - 1], moves[at])
+  } else if at + 1 < moves.size and before[at].chest.chain is not none {
+    heavy_load_stays_down(moves[at + 1], stored, left)
+    chain.lifts_nothing_by_itself(moves[at], moves[at + 1])
+  }
+}
+
+proof fn heavy_load_stays_down(move: Move, stored: Int, left: Int) {
+  require move.follows_the_rules() and move.order <= stored - left and left >= 0
+  claim if is_too_heavy(move.before, stored) { move.spare - move.tug <= 0 }
+  claim if is_too_heavy(move.before, stored) and move.spare <= 0 {
+    move.after.depth >= move.before.depth and is_too_heavy(move.after, left)
   }
 }

@@ -62,3 +62,18 @@ test "a chest isn't stranded while its partner could tow it" {
   chests = [Chest { weight: 30, seabed: 10, chain: 10 }, Chest { weight: 40, seabed: 20 }]
   expect Dive.new(61, chests).stranded() is none and Dive.new(60, chests).stranded() == 0
 }
+
+test "the air that's in the bag of a chest on the seabed counts toward lifting it" {
+  var dive = Dive.new(61, [Chest { weight: 30, seabed: 10 }])
+  dive.take_turn([60])
+  expect dive.loads[0].is_resting() and dive.stranded() is none
+  dive.take_turn([1])
+  dive.take_turn([-15])
+  expect dive.is_cleared()
+}
+
+test "a chest isn't stranded while the chest on either side of its chain could tow it" {
+  (heavy, light) = (Chest { weight: 40, seabed: 10 }, Chest { weight: 20, seabed: 10 })
+  chests = each([Chest { ..heavy, chain: 5 }, light], [Chest { ..light, chain: 5 }, heavy])
+  expect Dive.new(41, chests).stranded() is none and Dive.new(40, chests).stranded() == 0
+}

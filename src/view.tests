@@ -117,6 +117,8 @@ test "a dive waits while the chart is open, unless another wreck is chosen" {
 
 test "the player is told when there's too little air left" {
   expect screen_after("50 -50 ").contains("The tank can no longer lift A.")
+  expect screen_after("w{down}\r80 ").contains("The tank can no longer lift B.")
+  expect not screen_after(each("60 ", "w{down}\r79 ")).contains("no longer lift")
 }
 
 test "the slate does the sums before the turn is taken, at the cost of a star" {
