@@ -1,4 +1,15 @@
+import random
+import ./dive { Dive }
 import ./force { kg }
+import ./load { Order }
+
+// These are written out, so that a test doesn't share a slip with the code.
+pub const letters: List<Text> = ["A", "B", "C", "D"]
+const bars: List<Text> = ["1", "1½", "2", "2½", "3", "3½", "4", "4½", "5"]
+
+pub fn bar_at(metres: Int) -> Text { bars[metres / 5] }
+
+pub fn single_spaced(text: Str) -> Text { text.words().list().join(" ") }
 
 // Reads a mixed number of kilograms, such as "-28 4/7", which has to be in its lowest terms.
 pub fn read_force(written: Str) -> Int {
@@ -12,4 +23,25 @@ pub fn read_force(written: Str) -> Int {
   }
 
   if written.starts_with("-") { -total } else { total }
+}
+
+// The orders for up to twelve turns of a careless dive, none of which is refused. Most leave a
+// chest within 25 kg of its balance, where it can rise, hang, sink or tow.
+pub fn random_turns(take dive: Dive, seed: u64) -> List<List<Order>> {
+  var rng = random.new(seed), turns = List<List<Order>>()
+  while turns.size < 12 and not dive.is_over() {
+    var orders = List<Order>(), stored: Int = dive.stored
+    for load in dive.loads {
+      aim = (load.chest.weight - 25 + rng.below(51)) * (10 + load.depth) / 10
+      is_left_alone = load.depth == 0 or rng.below(4) == 0
+      order = if is_left_alone { 0 } else { (aim - load.air).clamp(-load.air, stored) }
+      stored -= max(order, 0)
+      orders.push(order)
+    }
+
+    dive.take_turn(orders)
+    turns.push(orders)
+  }
+
+  turns
 }

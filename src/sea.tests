@@ -1,3 +1,4 @@
+import ./helpers { bar_at, letters, random_turns }
 import ./load { Order }
 import ./wrecks
 
@@ -17,6 +18,26 @@ test "each chest is drawn beside the mark for its depth" {
   wreck = each(0..wrecks.all.size)
   for at, chest in wrecks.all[wreck].chests {
     expect row_with(picture(wreck, []), "[{letter(at)}]").trim().starts_with("{chest.seabed} m")
+  }
+}
+
+test "a chest stays beside the mark for its depth and pressure as it moves" (seed: u64) {
+  var dive = wrecks.all[each(0..wrecks.all.size)].start_dive()
+  rows = each(12, 20)
+  for orders in random_turns(dive, seed) {
+    dive.take_turn(orders)
+    var frame = Frame.new((min_width, rows))
+    draw(edit frame, replay.figures(dive, replay.last_frame))
+    drawn = frame.text().lines().map(line => Text(line))
+    for at, load in dive.loads {
+      chest = "[{letters[at]}]"
+      match load.fate {
+        :landed => expect drawn[0].contains(chest)
+        :spilled => expect not frame.text().contains(chest)
+        :in_water =>
+          expect row_with(drawn, chest).trim().starts_with("{load.depth} m ÷{bar_at(load.depth)} ")
+      }
+    }
   }
 }
 
