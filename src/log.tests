@@ -1,6 +1,7 @@
 import ./dive { Dive }
-import ./helpers { read_force }
+import ./helpers { bar_at, letters, random_turns, read_force, single_spaced }
 import ./load { Chest, Load, Order }
+import ./wrecks
 
 // The log of the last of these turns.
 fn last_turn(chests: [Chest], turns: [List<Order>]) -> List<Text> {
@@ -88,4 +89,127 @@ test "the sum that's printed for a tug comes to the tug that was applied" (fills
       expect answer == " {force.text(moves[0].tug.abs())} kg"
     }
   }
+}
+
+test "a turn with two chains names the right chests, and shows which way each is tugged" {
+  expect last_turn(wrecks.all[7].chests, [[160, 0, 360, 360]]) == [
+    "Turn 1  order  air ÷ bar     = lift - weight       + tug     = spare",
+    "  A      +160  160    2½         64       48          -6         +10  15→10 m",
+    "  B         0    0    3½          0       32          +6         -26  rests",
+    "  C      +360  360    4½         80       54      -9 1/2     +16 1/2  35→25 m",
+    "  D      +360  360     5         72       75      +9 1/2      +6 1/2  40→35 m",
+    "  B on the seabed anchors A: 16 - 10 that the chain allows = 6 kg",
+    "  C tugs D: (26 - (-3) - 10 for slack) ÷ 2 = 9 1/2 kg",
+  ]
+}
+
+fn signed(amount: Force) -> Text {
+  (if amount > 0 { "+" } else { "" }) + force.text(amount)
+}
+
+fn expected_row(name: Str, move: Move) -> Text {
+  (from, to) = (move.before.depth, move.after.depth)
+  ending: Text = if to == 0 {
+    if move.spare > 10 * kg { "SPILLS" } else { "lands" }
+  } else if to != from {
+    "{from}→{to} m"
+  } else if to < move.before.chest.seabed {
+    "hangs"
+  } else {
+    "rests"
+  }
+
+  "{name} {signed(move.order * kg)} {move.before.air + move.order} {bar_at(from)} "
+    + "{force.text(move.lift)} {move.before.chest.weight} {signed(move.tug)} {signed(move.spare)} "
+    + ending
+}
+
+// The rules page's sum for a tug, from the table's numbers and the depths.
+fn expected_tug(moves: [Move], giver: Size, taker: Size, length: Int) -> Text {
+  (strong, weak) = (moves[giver], moves[taker])
+  strong_spare = strong.lift - strong.before.chest.weight * kg
+  weak_spare = weak.lift - weak.before.chest.weight * kg
+  slack = 2 * kg * (length + strong.before.depth - weak.before.depth)
+
+  if strong_spare - weak_spare - slack == 2 * weak.tug {
+    less_slack = if slack > 0 { " - {force.text(slack)} for slack" } else { "" }
+    return "{letters[giver]} tugs {letters[taker]}: ({force.text(strong_spare)} - "
+      + "{bracketed(weak_spare)}{less_slack}) ÷ 2 = {force.text(weak.tug)} kg"
+  }
+
+  expect weak.after.depth == weak.after.chest.seabed
+  allowed = 2 * kg * (length + strong.before.depth - weak.after.depth)
+  "{letters[taker]} on the seabed anchors {letters[giver]}: {force.text(strong_spare)} - "
+    + "{bracketed(allowed)} that the chain allows = {force.text(strong_spare - allowed)} kg"
+}
+
+fn bracketed(amount: Force) -> Text {
+  if amount >= 0 { force.text(amount) } else { "({force.text(amount)})" }
+}
+
+// The advice is found by trying every amount of air.
+fn expected_spill(name: Str, move: Move, is_chained: Bool) -> Text {
+  reason = "{name} bolts: {force.text(move.spare)} kg to spare is over 10."
+  if is_chained { return reason }
+
+  var safe = List<Int>()
+  for air in 0..move.before.air + move.order {
+    after = move.before.moved(air - move.before.air).after
+    if after.fate is :landed or (after.depth == 5 and move.before.depth > 5) { safe.push(air) }
+  }
+
+  goal = if move.before.depth > 5 { "stopped it at 5 m" } else { "landed it" }
+  "{reason} {safe[0]} to {safe[safe.size - 1]} L would have {goal}."
+}
+
+// All that a turn's log should say below its heading, without the padding.
+fn expected_lines(moves: [Move]) -> List<Line> {
+  var rows = List<Line>(), tugs = List<Line>(), endings = List<Line>(), hooked = Set<Size>()
+  for at, move in moves {
+    if move.before.depth == 0 { continue }
+    rows.push(Line { text: expected_row(letters[at], move), tone: :sums })
+
+    if move.before.chest.chain is some(length) and moves[at + 1].before.depth > 0 {
+      hooked.extend([at, at + 1])
+      (giver, taker) = if move.tug < 0 { (at, at + 1) } else { (at + 1, at) }
+      if move.tug != 0 {
+        tugs.push(Line { text: expected_tug(moves, giver, taker, length), tone: :tug })
+      }
+    }
+
+    if move.after.fate is :landed {
+      text = "{letters[at]} lands gently, with {force.text(move.spare)} kg to spare."
+      endings.push(Line { text, tone: :good })
+    } else if move.after.fate is :spilled {
+      endings.push(Line { text: expected_spill(letters[at], move, hooked.has(at)), tone: :bad })
+    }
+  }
+
+  rows + tugs + endings
+}
+
+// Checks each turn of a careless dive with plenty of air, and returns the lines that it saw.
+fn check_dive(chests: [Chest], seed: u64) -> List<Text> {
+  var dive = Dive.new(9999, chests), seen = List<Text>()
+  for orders in random_turns(dive, seed) { dive.take_turn(orders) }
+  for moves in dive.log {
+    written = lines("", moves)[1..].map(line => Line { ..line, text: single_spaced(line.text) })
+    expect written == expected_lines(moves)
+    seen.append(written.map(line => line.text))
+  }
+
+  seen
+}
+
+test "every word and number in the log agrees with the moves, at every wreck" (seed: u64) {
+  _ = check_dive(wrecks.all[each(0..wrecks.all.size)].chests, seed)
+}
+
+test "careless dives reach everything that the log can say" {
+  var seen = List<Text>()
+  for seed in 0..60 { seen.append(check_dive(wrecks.all[7].chests, u64(seed))) }
+
+  tugs = ["A tugs B", "B tugs A", "C tugs D", "D tugs C", "for slack", "anchors A", "anchors D"]
+  endings = ["hangs", "rests", "D lands", "D bolts", "have landed it", "have stopped it"]
+  expect (tugs[..] + endings).filter(phrase => not seen.any(line => line.contains(phrase))) == []
 }

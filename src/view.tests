@@ -3,6 +3,7 @@
 import ./dive { Dive }
 import ./helpers { bar_at, letters, random_turns, single_spaced }
 import ./load { Order }
+import ./log
 import ./wrecks
 
 const down = "\x1b[B"
@@ -121,6 +122,24 @@ test "a landing and a spill are both logged" {
   expect landing.contains("A lands gently, with 3 1/3 kg to spare.")
   expect landing.contains("All the gold is aboard")
   expect screen_after("65\r\r").contains("A bolts: 13 1/3 kg to spare is over 10.")
+}
+
+test "the screen has the latest turn's log, and the slate had the same sums" (seed: u64) {
+  wreck = each(0..wrecks.all.size)
+  var game = Game.new((80, 40)), dive = wrecks.all[wreck].start_dive()
+  _ = game.press("{down.repeat(wreck)}\r")
+  for turn, orders in random_turns(dive, seed) {
+    for at, order in orders {
+      if dive.loads[at].depth > 0 { _ = game.press("{order}\t") }
+    }
+
+    dive.take_turn(orders)
+    for (keys, title) in [("s", Text("Slate")), ("s ", "Turn {turn + 1}")] {
+      sums = log.lines(title, dive.log[turn]).map(line => line.text).join(" ")
+      without_scroll_bar = game.press(keys).replace("┃", "")
+      expect single_spaced(without_scroll_bar).contains(single_spaced(sums))
+    }
+  }
 }
 
 test "a refusal is shown until the next key" {
