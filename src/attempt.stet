@@ -49,6 +49,11 @@ pub fn Attempt.forecast(self) -> List<Move> {
 }
 
 pub fn Attempt.apply(edit self, command: Command) {
+  // Only Enter or Space changes the dive, and then by one turn with just the orders that were
+  // typed.
+  claim identical(@dive, old @dive)
+    or (command is :confirm | :take_turn and has_obeyed(old self, @dive))
+
   if @dive.is_over() { return }
 
   @notice = ""
@@ -85,6 +90,11 @@ fn Attempt.select_bag(edit self, offset: Int) {
 }
 
 fn Attempt.orders(self) -> List<Order> {
+  claim succeeds == every each in @entries { each.order() is not none }
+  claim if succeeds {
+    result.size == @entries.size and every at, order in result { @entries[at].order() == order }
+  }
+
   var orders = List<Order>()
   for at, each in @entries { orders.push(each.order() else fail Refusal.mistyped(at)) }
   orders
@@ -92,6 +102,9 @@ fn Attempt.orders(self) -> List<Order> {
 
 // Orders that are refused stay on the screen, to be corrected.
 fn Attempt.take_turn(edit self) {
+  claim has_obeyed(old self, @dive)
+    or (identical(@dive, old @dive) and @entries == old @entries and not @notice.is_empty())
+
   @dive.take_turn(@orders()) catch reason {
     @notice = @explain(reason)
     if reason is :mistyped(at) | :not_in_bag(at) { @selected = at }
@@ -111,4 +124,12 @@ pub fn Attempt.explain(self, reason: Refusal) -> Text {
     :not_in_bag(at) => "Bag {letter(at)} has only {@dive.loads[at].air} L to vent."
     :out_of_water(at) => "Bag {letter(at)} is out of the water."
   }
+}
+
+// Whether `dive` is the attempt's dive a turn later, in which each bag got the order in its entry.
+spec fn has_obeyed(attempt: Attempt, dive: Dive) -> Bool {
+  turns = attempt.dive.log.size
+  dive.log.size == turns + 1
+    and dive.log[turns].size == attempt.entries.size
+    and every at, move in dive.log[turns] { attempt.entries[at].order() == move.order }
 }

@@ -23,6 +23,9 @@ pub type Refusal = mistyped(Size) | not_in_tank(wanted: Int) | not_in_bag(Size) 
 pub fn Dive.new(tank: Litres, chests: [Chest]) -> Dive {
   require chain.are_paired(chests)
   claim result.tank == tank and result.stored == tank and result.log.is_empty()
+  claim result.loads.size == chests.size and every at, each in result.loads {
+    each.chest == chests[at] and each.depth == chests[at].seabed and each.air == 0
+  }
 
   Dive { tank, stored: tank, loads: chests.map(chest => Load.new(chest)) }
 }
@@ -79,6 +82,7 @@ pub fn Dive.take_turn(edit self, orders: [Order]) {
   claim never panics
   claim succeeds == (old self).can_obey(orders)
   claim if fails { identical(self, old self) }
+  claim if fails Refusal(reason) { (old self).is_true_reason(reason, orders) }
 
   // The tank gives what was asked of it and is never refilled, and vented air stays vented.
   claim if succeeds { @stored == old @stored - orders.sum(order => max(order, 0)) }
@@ -128,6 +132,16 @@ spec fn Dive.can_obey(self, orders: [Order]) -> Bool {
     and every at, order in orders {
       order == 0 or (@loads[at].depth > 0 and @loads[at].air + order >= 0)
     }
+}
+
+spec fn Dive.is_true_reason(self, reason: Refusal, orders: [Order]) -> Bool {
+  match reason {
+    :mistyped(_) => false
+    :not_in_tank(wanted) => wanted == orders.sum(order => max(order, 0)) and wanted > @stored
+    :not_in_bag(at) => at < orders.size == @loads.size and @loads[at].air + orders[at] < 0
+    :out_of_water(at) =>
+      at < orders.size == @loads.size and @loads[at].depth == 0 and orders[at] != 0
+  }
 }
 
 spec fn leads_to(moves: [Move], before: [Load], orders: [Order], after: [Load]) -> Bool {
