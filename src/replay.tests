@@ -14,6 +14,13 @@ test "a runaway rises with its bag full, and then its coins sink to the seabed" 
   expect shown.map(each => each.load.air) == [340, 340, 0, 0, 0]
 }
 
+test "the coins from an earlier spill stay on the seabed" {
+  var dive = Dive.new(400, [Chest { weight: 20, seabed: 10 }, Chest { weight: 40, seabed: 20 }])
+  dive.take_turn([100, 0])
+  dive.take_turn([0, 0])
+  expect figures(dive, each(0, last_frame))[0].metres == 10
+}
+
 test "vented air rises ahead of the bag, and is gone when the load stops" {
   var dive = Dive.new(400, [Chest { weight: 40, seabed: 20 }])
   dive.take_turn([120])

@@ -147,6 +147,26 @@ test "a refusal is shown until the next key" {
   expect not screen_after("500\r\x7f").contains("the tank has only")
 }
 
+test "each key that chooses a bag goes its own way" {
+  (back, on) = (each("\x1b[A", "\x1b[D", "\x1b[Z"), each(down, "\x1b[C", "\t", "\r"))
+  var game = Game.new()
+  _ = game.press("{down}{down}\r1{on}2{back}{back}3 ")
+  expect game.app.attempt.dive.loads.map(load => load.air) == [1, 2, 3]
+}
+
+test "a plus takes back a minus, and a key with Alt isn't part of an order" {
+  expect screen_after("-65+ ") == screen_after("65 ")
+  expect screen_after("6\x1b5") == screen_after("6")
+}
+
+test "the chart gives each wreck's own chests, chains, depth, tank and par" {
+  var game = Game.new()
+  chart = single_spaced(game.press(""))
+  expect chart.contains("The Rowing Boat 1 0 10 m 100 L 2 ☆☆☆")
+  expect chart.contains("The Leapfrog 3 1 35 m 435 L 6 ☆☆☆")
+  expect chart.contains("The Admiral's Ransom 4 2 40 m 800 L 6 ☆☆☆")
+}
+
 test "a decimal point isn't dropped, and the turn waits until it's taken off" {
   var game = Game.new()
   refused = game.press("\r6.5{each("", "\r", " ")}")
