@@ -142,6 +142,11 @@ test "the screen has the latest turn's log, and the slate had the same sums" (se
   }
 }
 
+test "an earlier turn keeps its own sums on the screen" {
+  expect single_spaced(screen_after("65 -15 "))
+    .contains("= spare A +65 65 2 32 1/2 30 0 +2 1/2 10→5 m Turn 2")
+}
+
 test "a refusal is shown until the next key" {
   expect screen_after("500\r").contains("the tank has only 100 L")
   expect not screen_after("500\r\x7f").contains("the tank has only")
