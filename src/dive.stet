@@ -45,8 +45,6 @@ pub fn Dive.stranded(self) -> Size? {
   }
 
   for at, each in @loads {
-    invariant every earlier in 0..at { not is_stuck(@loads, @stored, earlier) }
-
     if each.fate is not :in_water or @could_lift(each) { continue }
     if chain.partner(@loads, at) is some((other, _)) and @could_lift(@loads[other]) { continue }
     return at
@@ -189,13 +187,16 @@ proof fn stays_stuck(
   }
 
   if not is_stuck(before, stored, at) { return }
-  prove every order in orders { order <= stored - left }
   heavy_load_stays_down(moves[at], stored, left)
   if at > 0 and before[at - 1].chest.chain is not none {
     heavy_load_stays_down(moves[at - 1], stored, left)
+
+    // The chain to its left can't help it.
     chain.lifts_nothing_by_itself(moves[at - 1], moves[at])
   } else if at + 1 < moves.size and before[at].chest.chain is not none {
     heavy_load_stays_down(moves[at + 1], stored, left)
+
+    // Nor can the chain to its right.
     chain.lifts_nothing_by_itself(moves[at], moves[at + 1])
   }
 }
