@@ -4,6 +4,7 @@
 SPEC.md is a brief, so these were decided here.
 - **How fast does a load move, and when does it spill?** It rises 5 m a turn for each 10 kg of spare lift, or part of 10. It spills if it reaches the surface with more than 10 kg to spare.
 - **How many chests share a chain?** Two. A wreck can have several pairs. With three in a row, a tug would no longer be a sum that can be done in the head.
+- **Can air be added in fractions of a litre?** No. An order such as `6.5` is refused. Space takes the turn, so typing `32 1/2` adds 32 L before the fraction is seen.
 - **Is progress kept?** No. The spec names no file, so the game reads and writes none, and every wreck is open from the start.
 
 ## Rules that must always hold

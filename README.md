@@ -30,19 +30,29 @@ Clearing a wreck earns a star, with another for doing it within par, and another
 
 ## What's proved
 These hold for any dive and any orders:
+- A dive starts with a full tank, and each chest on its ledge with an empty bag.
 - Lift is exactly air ÷ pressure, with nothing rounded, and a chest moves by its spare lift as the rules above say. It never sinks through the seabed.
 - A chest lands exactly when it starts a turn at 5 m with more than 0 and at most 10 kg to spare.
 - The air that's stored, bagged and vented always adds up to the tank. The tank is never refilled, and the vented total never falls.
-- A turn is refused only if the tank or a bag hasn't the air, or the bag is out of the water, and then nothing changes. Otherwise each bag gets exactly its order. No orders can crash a turn.
-- A chain never stretches. It pulls equally on both chests, and only if it ends the turn taut or its upper chest surfaces. Nothing tugs a chest that has no chain.
-- A tug is exactly the size that the rules page says.
-- A chest is found to be past lifting exactly when its bag's air and the whole tank wouldn't lift it, and the same goes for any chest that it's chained to. No orders can ever raise it after that.
+- Orders in whole litres are refused only if the tank or a bag hasn't the air, or the bag is out of the water. Then nothing changes, and the reason is a true one. Otherwise each bag gets exactly its order. No orders can crash a turn.
+- A dive only moves on when a turn is asked for, and then by one turn, with the order that was read from each bag's field. If any field can't be read, it doesn't move on.
+- A chain never stretches. It pulls equally on both chests, and only if it ends the turn taut or its upper chest surfaces. Nothing tugs a chest that has no chain, and if neither chest has lift to spare, a chain gives them none.
+- A tug is exactly what the rules page says: half of the difference in spare lift that the slack doesn't take up. If the weaker chest ends the turn on the seabed, the tug is whatever the stronger has beyond the lift that takes it to the chain's end.
+- A chest is found to be past lifting only if its bag's air and the whole tank wouldn't lift it, and the same is true of any chest that it's chained to. No orders ever raise it after that. If there are such chests, one is always found.
 - The numbers that are recorded for the log are the ones that moved the chests, and earlier turns are never rewritten.
 
+The proofs stop at the game's numbers. They don't cover reading the keys or drawing the screen.
+
 ## What's only tested
-- Every wreck can be cleared with its tank, in par. A test types a solution to each one into the game.
-- The log's wording and advice, and how fractions are written.
-- The keys, the picture, the slate, the stars, and that the warning about a chest that's past lifting is shown.
+- Every wreck can be cleared with its tank, in par. A test types a solution to each one into the game. Par isn't shown to be the shortest.
+- How keys become an order, and that Enter and Space do take a turn whose orders are good. Every run of up to five keys from a small set of digits, signs and a decimal point is tried.
+- That the screen shows the game's numbers. At every wreck, generated dives check each bag's row, each chain's slack, the air totals and where the chests are drawn, after every turn.
+- The log's text. Generated dives check every word and number of it against the recorded moves, and check its advice by trying the amounts of air.
+- How fractions are written, the wording of refusals, the slate, the stars, and that the warning about a chest that's past lifting is shown.
+
+## What's checked at run time
+- That each chain joins two chests and reaches from ledge to ledge, as a dive starts.
+- That a turn has one order for each chest.
 
 ## The code
 | In src/ | What's there |
