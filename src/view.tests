@@ -186,6 +186,14 @@ test "no other slip is turned into an order either" {
   expect screen.contains("Turn 1, par 2") and screen.contains("one whole number of litres")
 }
 
+test "a sign with no litres holds up the turn, and the order can then be finished" {
+  var game = Game.new()
+  refused = game.press("\r65\r{each("-", "+")}{each(" ", "\r")}")
+  expect refused.contains("A  30 kg    5 m  1½   65 L") and not refused.contains("SPILLS")
+  expect refused.contains("Bag A has a sign but no litres.")
+  expect game.press("-15\r").contains("★★★  All the gold")
+}
+
 test "a fifth digit doesn't leave an order for the first four" {
   var game = Game.new()
   screen = game.press("{down.repeat(5)}\r12345 ")
