@@ -42,10 +42,12 @@ test "a fraction or a sum is shown as it was typed, and isn't an order" {
 
 expect typed("6.5<<").order() == 6 and typed("70-5<<").order() == 70
 
-// What a person would take these keys to mean: one whole number, whose last sign counts.
+// What a person would take these keys to mean: one whole number, whose last sign counts. Only
+// typing nothing leaves the bag alone.
 fn meaning(keys: Str) -> Int? {
-  digits = keys.trim_chars(ascii_set("+-"))
-  litres = if digits.is_empty() { 0 } else { try digits.parse_digits(10) }
+  if keys.is_empty() { return 0 }
+
+  litres = try keys.trim_chars(ascii_set("+-")).parse_digits(10)
   if litres > 9999 { return none }
   if keys.bytes.last_where(key => key is '+' | '-') == '-' { -litres } else { litres }
 }
@@ -69,6 +71,14 @@ test "any five keys give the order that they spell, or none" {
 test "however it's corrected, an order is what the screen shows" {
   for keys in sequences(["0", "9", "+", "-", ".", "<"]) {
     entry = typed(keys)
-    if entry.order() is some(order) { expect (keys, meaning(entry.text())) == (keys, order) }
+    order = entry.order() else continue
+    shown = entry.text()
+    expect (keys, if shown.is_empty() { 0 } else { shown.to_int() }) == (keys, order)
+  }
+}
+
+test "a field is never blank once something has been typed in it" {
+  for keys in sequences(["0", "9", "+", "-", "."]) {
+    expect (keys, typed(keys).text().is_empty()) == (keys, keys.is_empty())
   }
 }
