@@ -18,7 +18,7 @@ SPEC.md is a brief, so these were decided here.
 
 ## Other rules
 - Air is counted in whole litres, as measured at the surface.
-- An order that isn't one whole number up to 9999, such as `6.5`, `60+5` or `12345`, stays on the screen as typed, and no turn is taken until it's corrected. It's never rounded.
+- An order that isn't one whole number up to 9999, such as `6.5`, `60+5`, `12345` or a sign by itself, stays on the screen as typed, and no turn is taken until it's corrected. It's never rounded.
 - An order's sign can come before or after its digits, and the last sign counts. Pasted text goes into the order, and never takes a turn.
 - A chest on the seabed holds its partner down, but never drags it below the chain's reach.
 - A chain is unhooked when either of its chests surfaces, whether it lands or spills.

@@ -70,7 +70,8 @@ pub fn Attempt.apply(edit self, command: Command) {
     :toggle_slate => (@is_slate_out, @has_used_slate) = (not @is_slate_out, true)
   }
 
-  if @entries[@selected].order() is none { @notice = @explain(:mistyped(@selected)) }
+  // A sign by itself isn't a mistake yet, since its litres may follow.
+  if @entries[@selected].has_stray_keys() { @notice = @explain(:mistyped(@selected)) }
 }
 
 // The positions of the loads that are still in the water.
@@ -118,6 +119,8 @@ fn Attempt.take_turn(edit self) {
 pub fn Attempt.explain(self, reason: Refusal) -> Text {
   match reason {
     :mistyped(at) if @entries[at].has_too_many_digits() => "No tank holds that much."
+    :mistyped(at) if @entries[at].is_only_a_sign() =>
+      "Bag {letter(at)} has a sign but no litres. Type them, or use Backspace."
     :mistyped(at) =>
       "Bag {letter(at)} takes one whole number of litres. Use Backspace to correct it."
     :not_in_tank(wanted) => "That takes {wanted} L, and the tank has only {@dive.stored} L."

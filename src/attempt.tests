@@ -36,6 +36,16 @@ test "refused orders are explained, and stay to be corrected" {
   expect empty.notice == "Bag A has only 0 L to vent." and empty.selected == 0
 }
 
+test "a sign by itself is only refused when the turn is asked for, and is then selected" {
+  sign: Command = each(:vent, :add)
+  expect after(1, [sign]).notice == ""
+
+  refused = after(1, [sign, :confirm, :digit(9), :confirm])
+  expect refused.notice == "Bag A has a sign but no litres. Type them, or use Backspace."
+  expect refused.selected == 0 and refused.dive.log.is_empty()
+  expect after(1, [sign, :take_turn, :backspace, :take_turn]).dive.log.size == 1
+}
+
 test "no commands select a chest that's out of the water" (commands: List<Command>) {
   var attempt = Attempt.new(wrecks.all[Sim.below(wrecks.all.size)])
   for command in commands {

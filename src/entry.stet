@@ -11,14 +11,14 @@ pub table Sign | text: Str {
 }
 
 pub data Entry {
-  sign: Sign = :plus,
+  sign: Sign? = none,       // none until one has been typed
   litres: Litres? = none,   // none until a digit has been typed
   late_sign: Sign? = none,  // one that came after the digits, which counts if nothing follows it
   stray: Text = "",         // all from the first key that can't be part of a whole number of litres
 }
 
 pub fn Entry.type_digit(edit self, digit: Digit) {
-  if @stray.is_empty()
+  if not @has_stray_keys()
       and @late_sign is none
       and Litres.of((@litres else 0) * 10 + digit) is some(litres) {
     @litres = litres
@@ -28,7 +28,7 @@ pub fn Entry.type_digit(edit self, digit: Digit) {
 }
 
 pub fn Entry.type_sign(edit self, sign: Sign) {
-  if not @stray.is_empty() {
+  if @has_stray_keys() {
     @type_stray(sign.text)
   } else if @litres is none {
     @sign = sign
@@ -48,24 +48,31 @@ pub fn Entry.backspace(edit self) {
 
   @sign = @late_sign.take() else @sign
   match @litres {
-    none => @sign = :plus
+    none => @sign = none
     some(litres) => @litres = if litres < 10 { none } else { litres / 10 }
   }
 }
 
-// Returns none if the entry is mistyped. A bag that has nothing typed for it is left alone.
+// Returns none if the entry is mistyped or unfinished. A bag that has nothing typed for it is left
+// alone.
 pub fn Entry.order(self) -> Order? {
-  if not @stray.is_empty() { return none }
+  if @has_stray_keys() or @is_only_a_sign() { return none }
 
   litres = @litres else 0
   if @shown_sign() is :minus { -litres } else { litres }
 }
 
+pub fn Entry.has_stray_keys(self) -> Bool { not @stray.is_empty() }
+
+pub fn Entry.is_only_a_sign(self) -> Bool {
+  @sign is not none and @litres is none and not @has_stray_keys()
+}
+
 pub fn Entry.has_too_many_digits(self) -> Bool { @stray.get(0) is some(key) and key.is_digit() }
 
 pub fn Entry.text(self) -> Text {
-  litres = @litres else return if @sign is :minus { "-{@stray}" } else { @stray }
+  litres = @litres else return "{@sign?.text else ""}{@stray}"
   "{@shown_sign().text}{litres}{@stray}"
 }
 
-fn Entry.shown_sign(self) -> Sign { @late_sign else @sign }
+fn Entry.shown_sign(self) -> Sign { @late_sign else @sign else :plus }
