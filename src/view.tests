@@ -164,6 +164,10 @@ test "a plus takes back a minus, and a key with Alt isn't part of an order" {
   expect screen_after("6\x1b5") == screen_after("6")
 }
 
+test "Backspace corrects an order on a terminal that sends it as Ctrl-H" {
+  expect screen_after("7\x0865\r").contains("tank 35 L  bags 65  vented 0")
+}
+
 test "the chart gives each wreck's own chests, chains, depth, tank and par" {
   var game = Game.new()
   chart = single_spaced(game.press(""))
