@@ -168,6 +168,24 @@ test "Backspace corrects an order on a terminal that sends it as Ctrl-H" {
   expect screen_after("7\x0865\r").contains("tank 35 L  bags 65  vented 0")
 }
 
+// The keys in README.md that terminals send in more than one way, with the usual way first.
+const spellings: List<List<Text>> = [
+  ["\x7f", "\x08"],          // Backspace
+  ["\r", "\r\n", "\x1bOM"],  // Enter
+  ["\x1b[A", "\x1bOA"],      // Up
+  ["\x1b[B", "\x1bOB"],      // Down
+  ["\x1b[C", "\x1bOC"],      // Right
+  ["\x1b[D", "\x1bOD"],      // Left
+]
+
+test "a key does the same thing however the terminal sends it" {
+  key = spellings[each(0..spellings.size)]
+  before = each("w{down}", "w{down}{down}\r65", "6.5", "65 -", "?")
+  for other in key[1..] {
+    expect (other, screen_after(before + other)) == (other, screen_after(before + key[0]))
+  }
+}
+
 test "the chart gives each wreck's own chests, chains, depth, tank and par" {
   var game = Game.new()
   chart = single_spaced(game.press(""))
