@@ -66,6 +66,7 @@ fn handle_keys(edit app: App) {
 
 fn command_for(key: Key, mods: Mods) -> Command? {
   if key is :tab and mods is :shift { return :previous_bag }
+  if key is :char('h') and mods is :ctrl { return :backspace }  // as some terminals send it
   if mods is not :plain { return none }
 
   match key {
