@@ -45,7 +45,7 @@ The proofs stop at the game's numbers. They don't cover reading the keys or draw
 
 ## What's only tested
 - Every wreck can be cleared with its tank, in par. A test types a solution to each one into the game. Par isn't shown to be the shortest.
-- How keys become an order, and that Enter and Space do take a turn whose orders are good. Every run of up to five keys from a small set of digits, signs and a decimal point is tried.
+- How keys become an order, and that Enter and Space do take a turn whose orders are good. Every run of up to five keys from a small set of digits, signs and a decimal point is tried, and so are the usual ways that terminals send Backspace, Enter and the arrows.
 - That the screen shows the game's numbers. At every wreck, generated dives check each bag's row, each chain's slack, the air totals and where the chests are drawn, after every turn.
 - The log's text. Generated dives check every word and number of it against the recorded moves, and check its advice by trying the amounts of air.
 - How fractions are written, the wording of refusals, the slate, the stars, and that the warning about a chest that's past lifting is shown.
