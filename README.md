@@ -28,6 +28,8 @@ Try the first wreck, whose 30 kg chest lies at 10 m. Press Enter to dive. Type `
 
 Clearing a wreck earns a star, with another for doing it within par, and another for not using the slate.
 
+The game warns you when the whole tank could no longer lift a chest. A dive can be hopeless in other ways, and may then go without a warning.
+
 ## What's proved
 These hold for any dive and any orders:
 - A dive starts with a full tank, and each chest on its ledge with an empty bag.
