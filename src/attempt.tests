@@ -23,8 +23,8 @@ test "the sign can be typed before or after the number" {
 
 test "the selection wraps around, and skips a chest that's out of the water" {
   expect after(2, [:previous_bag]).selected == 2
-  expect after(1, [:digit(9), :digit(9), :take_turn]).selected == 1
-  expect after(1, [:digit(9), :digit(9), :take_turn, :next_bag]).selected == 1
+  expect after(1, [:digit(9), :digit(9), :confirm, :confirm]).selected == 1
+  expect after(1, [:digit(9), :digit(9), :confirm, :confirm, :next_bag]).selected == 1
 }
 
 test "refused orders are explained, and stay to be corrected" {
@@ -43,7 +43,7 @@ test "a sign by itself is only refused when the turn is asked for, and is then s
   refused = after(1, [sign, :confirm, :digit(9), :confirm])
   expect refused.notice == "Bag A has a sign but no litres. Type them, or use Backspace."
   expect refused.selected == 0 and refused.dive.log.is_empty()
-  expect after(1, [sign, :take_turn, :backspace, :take_turn]).dive.log.size == 1
+  expect after(1, [sign, :confirm, :confirm, :backspace, :confirm, :confirm]).dive.log.size == 1
 }
 
 test "no commands select a chest that's out of the water" (commands: List<Command>) {
@@ -60,6 +60,7 @@ test "the slate foretells exactly the turn that's then taken" (commands: List<Co
 
   turns = attempt.dive.log.size
   forecast: List<Move>? = some(attempt.forecast()) catch _ { none }
-  attempt.apply(:take_turn)
+  while attempt.selected != attempt.bags().last() { attempt.apply(:next_bag) }
+  attempt.apply(:confirm)
   expect attempt.dive.log.get(turns) == forecast
 }

@@ -6,6 +6,7 @@ import ./load { Order }
 import ./log
 import ./wrecks
 
+const up = "\x1b[A"
 const down = "\x1b[B"
 
 type Game { app: App, session: ui.Session }
@@ -114,11 +115,11 @@ test "the gauges are right all through a careless dive" (seed: u64) {
 test "a chain's slack is the same whichever of its chests is the upper one" {
   expect screen_after("w{down.repeat(4)}\r").contains("A-B chain 10 m, taut")
   expect screen_after("w{down.repeat(7)}\r").contains("C-D chain 10 m, 5 m slack")
-  expect screen_after("w{down.repeat(6)}\r\t145\t200  ").contains("B-C chain 10 m, taut")
+  expect screen_after("w{down.repeat(6)}\r\t145\t200\r\r\r\r").contains("B-C chain 10 m, taut")
 }
 
 test "a landing and a spill are both logged" {
-  landing = screen_after("65\r-15 ")
+  landing = screen_after("65\r-15\r")
   expect landing.contains("A lands gently, with 3 1/3 kg to spare.")
   expect landing.contains("All the gold is aboard")
   expect screen_after("65\r\r").contains("A bolts: 13 1/3 kg to spare is over 10.")
@@ -134,7 +135,7 @@ test "the screen has the latest turn's log, and the slate had the same sums" (se
     }
 
     dive.take_turn(orders)
-    for (keys, title) in [("s", Text("Slate")), ("s ", "Turn {turn + 1}")] {
+    for (keys, title) in [("s", Text("Slate")), ("s{up}\r", "Turn {turn + 1}")] {
       sums = log.lines(title, dive.log[turn]).map(line => line.text).join(" ")
       without_scroll_bar = game.press(keys).replace("┃", "")
       expect single_spaced(without_scroll_bar).contains(single_spaced(sums))
@@ -143,7 +144,7 @@ test "the screen has the latest turn's log, and the slate had the same sums" (se
 }
 
 test "an earlier turn keeps its own sums on the screen" {
-  expect single_spaced(screen_after("65 -15 "))
+  expect single_spaced(screen_after("65\r-15\r"))
     .contains("= spare A +65 65 2 32 1/2 30 0 +2 1/2 10→5 m Turn 2")
 }
 
@@ -153,14 +154,14 @@ test "a refusal is shown until the next key" {
 }
 
 test "each key that chooses a bag goes its own way" {
-  (back, on) = (each("\x1b[A", "\x1b[D", "\x1b[Z"), each(down, "\x1b[C", "\t", "\r"))
+  (back, on) = (each(up, "\x1b[D", "\x1b[Z"), each(down, "\x1b[C", "\t", "\r"))
   var game = Game.new()
-  _ = game.press("{down}{down}\r1{on}2{back}{back}3 ")
+  _ = game.press("{down}{down}\r1{on}2{back}{back}3\r")
   expect game.app.attempt.dive.loads.map(load => load.air) == [1, 2, 3]
 }
 
 test "a plus takes back a minus, and a key with Alt isn't part of an order" {
-  expect screen_after("-65+ ") == screen_after("65 ")
+  expect screen_after("-65+\r") == screen_after("65\r")
   expect screen_after("6\x1b5") == screen_after("6")
 }
 
@@ -180,7 +181,7 @@ const spellings: List<List<Text>> = [
 
 test "a key does the same thing however the terminal sends it" {
   key = spellings[each(0..spellings.size)]
-  before = each("w{down}", "w{down}{down}\r65", "6.5", "65 -", "?")
+  before = each("w{down}", "w{down}{down}\r65", "6.5", "65\r-", "?")
   for other in key[1..] {
     expect (other, screen_after(before + other)) == (other, screen_after(before + key[0]))
   }
@@ -218,16 +219,16 @@ test "a sign with no litres holds up the turn, and the order can then be finishe
 
 test "a fifth digit doesn't leave an order for the first four" {
   var game = Game.new()
-  screen = game.press("{down.repeat(5)}\r12345 ")
+  screen = game.press("{down.repeat(5)}\r12345\r\r\r")
   expect screen.contains("tank 1260 L") and screen.contains("No tank holds that much.")
   expect screen.contains("▸…2345")
 }
 
 test "a mistyped order holds up every bag and the slate, and is selected" {
   var game = Game.new()
-  screen = game.press("{down}\r45\r1.5\ts ")
+  screen = game.press("{down}\rs1.5\r45\r")
   expect screen.contains("0 L    +45") and screen.contains("0 L ▸ +1.5")
-  expect screen.contains("Slate: Bag B takes one whole") and screen.contains("tank 200 L")
+  expect screen.contains("Slate: Bag A takes one whole") and screen.contains("tank 200 L")
 }
 
 expect screen_after("\x1b[200~65\n\x1b[201~\r") == screen_after("65\r")
@@ -264,30 +265,30 @@ test "every wreck can be cleared from the keyboard, for all the stars" {
 
 test "a slow dive earns less, and a worse dive doesn't take a star away" {
   var game = Game.new()
-  expect game.press("\r 65 -15 ").contains("★★☆  All the gold")
-  expect game.press("r99 ").contains("Some of the gold is lost")
+  expect game.press("\r\r65\r-15\r").contains("★★☆  All the gold")
+  expect game.press("r99\r").contains("Some of the gold is lost")
   expect game.press("w").contains("2 of 24 stars")
 }
 
 test "a dive waits while the chart is open, unless another wreck is chosen" {
-  expect screen_after("65 w\r").contains("Turn 2, par 2")
-  expect screen_after("65 w{down}\r").contains("Turn 1, par 3")
-  expect screen_after("65 r").contains("tank 100 L")
+  expect screen_after("65\rw\r").contains("Turn 2, par 2")
+  expect screen_after("65\rw{down}\r").contains("Turn 1, par 3")
+  expect screen_after("65\rr").contains("tank 100 L")
 }
 
 test "the player is told when there's too little air left" {
-  expect screen_after("50 -50 ").contains("The tank can no longer lift A.")
-  expect screen_after("w{down}\r80 ").contains("The tank can no longer lift B.")
-  expect not screen_after(each("60 ", "w{down}\r79 ")).contains("no longer lift")
+  expect screen_after("50\r-50\r").contains("The tank can no longer lift A.")
+  expect screen_after("w{down}\r80\r\r").contains("The tank can no longer lift B.")
+  expect not screen_after(each("60\r", "w{down}\r79\r\r")).contains("no longer lift")
 }
 
 test "the slate does the sums before the turn is taken, at the cost of a star" {
   var game = Game.new()
-  forecast = game.press("\r65 s")
+  forecast = game.press("\r65\rs")
   expect forecast.contains("+13 1/3  SPILLS") and forecast.contains("Turn 2, par 2")
   expect game.press("-99").contains("Slate: Bag A has only 65 L to vent.")
   expect game.press("\x7f\x7f15").contains("+3 1/3  lands")
-  expect game.press("s ").contains("★★☆  All the gold")
+  expect game.press("s\r").contains("★★☆  All the gold")
 }
 
 test "the rules fit on one screen, and the dive is as it was afterward" {
@@ -313,7 +314,7 @@ test "no keys or clicks upset the game" (choices: List<u8>) {
 
 test "a turn is played back in the picture, and then the screen is still" {
   var game = Game.new()
-  expect game.press("\r65 ").lines().any(line => line.starts_with("10 m") and line.contains("[A]"))
+  expect game.press("\r65\r").lines().any(line => line.starts_with("10 m") and line.contains("[A]"))
   for _ in 0..20 {
     game.session.advance(70ms)
     _ = game.press("")
@@ -325,7 +326,7 @@ test "a turn is played back in the picture, and then the screen is still" {
 
 test "the log scrolls back to the tip, and a new turn returns it to the end" {
   var game = Game.new()
-  expect not game.press("\r      ").contains("At 10 m the water")
+  expect not game.press("\r\r\r\r\r\r\r").contains("At 10 m the water")
   expect game.press("\x1b[5~\x1b[5~").contains("At 10 m the water")
-  expect game.press(" ").contains("Turn 7  order")
+  expect game.press("\r").contains("Turn 7  order")
 }
