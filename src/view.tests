@@ -233,6 +233,29 @@ test "a mistyped order holds up every bag and the slate, and is selected" {
 
 expect screen_after("\x1b[200~65\n\x1b[201~\r") == screen_after("65\r")
 
+test "an order with a space in the middle is refused, and takes no turn" {
+  screen = screen_after(each("32 1/2", "60 + 5", "6 5") + "\r")
+  expect screen.contains("Turn 1, par 2") and screen.contains("tank 100 L")
+  expect screen.contains("Use Backspace to correct it.")
+}
+
+test "a space after the number, or beside its sign, waits for Enter and changes nothing" {
+  var game = Game.new()
+  expect game.press("\r65 ").contains("Turn 1, par 2")
+  risen = game.press("\r")
+  expect risen.contains("A  30 kg    5 m") and risen.contains("tank 35 L")
+  landed = game.press(each("- 15", "15 -") + "\r")
+  expect landed.contains("A lands gently, with 3 1/3 kg to spare.") and landed.contains("★★★")
+}
+
+test "Space doesn't take the turn after the last of several bags" {
+  var game = Game.new()
+  expect game.press("{down}\r42\r123  ").contains("Turn 1, par 3")
+  screen = game.press("\r")
+  expect screen.contains("A  20 kg    5 m") and screen.contains("B  40 kg   15 m")
+  expect screen.contains("tank 35 L")
+}
+
 test "a narrow terminal keeps the numbers, and leaves out the picture" {
   var narrow = Game.new((each(60, 79), 24))
   expect screen_after("").contains("[A]")
