@@ -49,10 +49,8 @@ pub fn Attempt.forecast(self) -> List<Move> {
 }
 
 pub fn Attempt.apply(edit self, command: Command) {
-  // Only Enter or Space changes the dive, and then by one turn with just the orders that were
-  // typed.
-  claim identical(@dive, old @dive)
-    or (command is :confirm | :take_turn and has_obeyed(old self, @dive))
+  // Only Enter changes the dive, and then by one turn with just the orders that were typed.
+  claim identical(@dive, old @dive) or (command is :confirm and has_obeyed(old self, @dive))
 
   if @dive.is_over() { return }
 

@@ -1,3 +1,5 @@
+import ./helpers { meaning }
+
 // In `keys`, a < is Backspace.
 fn typed(keys: Str) -> Entry {
   var entry = Entry {}
@@ -42,16 +44,6 @@ test "a fraction or a sum is shown as it was typed, and isn't an order" {
 
 expect typed("6.5<<").order() == 6 and typed("70-5<<").order() == 70
 
-// What a person would take these keys to mean: one whole number, whose last sign counts. Only
-// typing nothing leaves the bag alone.
-fn meaning(keys: Str) -> Int? {
-  if keys.is_empty() { return 0 }
-
-  litres = try keys.trim_chars(ascii_set("+-")).parse_digits(10)
-  if litres > 9999 { return none }
-  if keys.bytes.last_where(key => key is '+' | '-') == '-' { -litres } else { litres }
-}
-
 // Every way to press up to five of these keys.
 fn sequences(keys: [Str]) -> List<Text> {
   var all: List<Text> = [""]
@@ -63,13 +55,13 @@ fn sequences(keys: [Str]) -> List<Text> {
 }
 
 test "any five keys give the order that they spell, or none" {
-  for keys in sequences(["0", "1", "9", "+", "-", "."]) {
+  for keys in sequences(["0", "1", "9", "+", "-", ".", " "]) {
     expect (keys, typed(keys).order().map(order => Int(order))) == (keys, meaning(keys))
   }
 }
 
 test "however it's corrected, an order is what the screen shows" {
-  for keys in sequences(["0", "9", "+", "-", ".", "<"]) {
+  for keys in sequences(["0", "9", "+", "-", ".", " ", "<"]) {
     entry = typed(keys)
     order = entry.order() else continue
     shown = entry.text()

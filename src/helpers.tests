@@ -45,3 +45,13 @@ pub fn random_turns(take dive: Dive, seed: u64) -> List<List<Order>> {
 
   turns
 }
+
+// What a person would take these keys to mean: one whole number, whose last sign counts, with any
+// spaces around it. Only typing nothing else leaves the bag alone.
+pub fn meaning(keys: Str) -> Int? {
+  if keys.trim_chars(" ").is_empty() { return 0 }
+
+  litres = try keys.trim_chars(ascii_set("+- ")).parse_digits(10)
+  if litres > 9999 { return none }
+  if keys.bytes.last_where(key => key is '+' | '-') == '-' { -litres } else { litres }
+}

@@ -1,7 +1,8 @@
 // A Session runs the view with no terminal.
 
+import random
 import ./dive { Dive }
-import ./helpers { bar_at, letters, random_turns, single_spaced }
+import ./helpers { bar_at, letters, meaning, random_turns, single_spaced }
 import ./load { Order }
 import ./log
 import ./wrecks
@@ -27,6 +28,8 @@ fn screen_after(keys: Str) -> Text {
   var game = Game.new()
   game.press("\r{keys}")
 }
+
+fn pasted(text: Str) -> Text { "\x1b[200~{text}\x1b[201~" }
 
 test "a dive shows everything that the lift depends on, and where the air is" {
   screen = screen_after("65\r-1")
@@ -254,6 +257,38 @@ test "Space doesn't take the turn after the last of several bags" {
   screen = game.press("\r")
   expect screen.contains("A  20 kg    5 m") and screen.contains("B  40 kg   15 m")
   expect screen.contains("tank 35 L")
+}
+
+test "no key but Enter takes a turn, whether it's typed or pasted" {
+  before = each("\r", "\r65", "{down}\r42\r123")
+  for code in 0..128 {
+    key = "{Char(u8(code))}"
+    for keys in [key, "\x1b{key}", pasted(key)] {
+      var game = Game.new()
+      _ = game.press(before + keys)
+      expect (keys, game.app.attempt.dive.log.size) == (keys, if keys == "\r" { 1 } else { 0 })
+    }
+  }
+}
+
+test "the turn is what the keys spell, whichever of them are pasted" (seed: u64) {
+  var rng = random.new(seed), game = Game.new(), spelled = "", keys = ""
+  for _ in 0..rng.below(4) {
+    var piece = ""
+    for _ in 0..=rng.below(3) { piece.add(["1", "2", " ", " ", "-", "+", "/"][rng.below(7)]) }
+    spelled.add(piece)
+    keys.add(if rng.below(2) == 0 { piece } else { pasted(piece) })
+  }
+
+  // The bag has 65 L to vent, and the tank has 35 L to add.
+  _ = game.press("\r65\r{keys}\r")
+  expected: List<Int> = if meaning(spelled) is some(order) and -65 <= order <= 35 {
+    [65, order]
+  } else {
+    [65]
+  }
+
+  expect (keys, game.app.attempt.dive.log.map(moves => Int(moves[0].order))) == (keys, expected)
 }
 
 test "a narrow terminal keeps the numbers, and leaves out the picture" {
