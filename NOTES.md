@@ -6,7 +6,7 @@ None.
 ## Rules that must always hold
 1. My lift is exactly what the depth, air and weight on the screen say. Nothing is rounded, and there's no luck.
 2. No air appears or goes missing. Every litre is in the tank, in a bag or vented, and vented air never comes back.
-3. A turn does just what I typed. If it can't be done, I'm told why and nothing changes.
+3. Only Enter takes a turn, and the turn does just what I typed. If it can't be done, I'm told why and nothing changes.
 4. A chest never spills if it comes up gently, and never lands if it bolts.
 5. A chain never stretches or makes lift out of nothing, and no chest sinks through the seabed.
 6. Every wreck can be cleared with the tank that I'm given.
@@ -15,7 +15,9 @@ None.
 ## Other rules
 - Air is counted in whole litres, as measured at the surface.
 - An order that isn't one whole number up to 9999, such as `6.5`, `60+5`, `12345` or a sign by itself, stays on the screen as typed, and no turn is taken until it's corrected. It's never rounded.
-- An order's sign can come before or after its digits, and the last sign counts. Pasted text goes into the order, and never takes a turn, if the terminal marks it as a paste.
+- An order's sign can come before or after its digits, and the last sign counts.
+- Spaces before the number, after it, or between it and its sign don't matter. Any other space makes the order mistyped, as in `6 5`. Backspace takes off the spaces at the end of an order one at a time.
+- Pasted text goes into the order, and never takes a turn, if the terminal marks it as a paste. Its spaces count as typed ones do, and only the line ends and tabs around it are dropped.
 - A chain joins two chests, and a wreck can have several pairs.
 - A tug is the sum on the rules page, which doesn't stop at the surface. So a chest that bolts can tug on a slack chain, and spill a partner that would have landed.
 - A chest on the seabed holds its partner down, but never drags it below the chain's reach.

@@ -23,12 +23,12 @@ pub type Command =
   | digit(Digit)
   | add
   | vent
+  | space
   | stray(Char)  // a character that has no place in an order
   | backspace
   | previous_bag
   | next_bag
   | confirm  // goes on to the next bag, or takes the turn after the last one
-  | take_turn
   | toggle_slate
 
 pub fn Attempt.new(wreck: Wreck) -> Attempt {
@@ -59,12 +59,12 @@ pub fn Attempt.apply(edit self, command: Command) {
     :digit(digit) => @entries[@selected].type_digit(digit)
     :add => @entries[@selected].type_sign(:plus)
     :vent => @entries[@selected].type_sign(:minus)
+    :space => @entries[@selected].type_space()
     :stray(key) => @entries[@selected].type_stray("{key}")
     :backspace => @entries[@selected].backspace()
     :previous_bag => @select_bag(-1)
     :next_bag => @select_bag(1)
     :confirm => if @bags().last() == @selected { @take_turn() } else { @select_bag(1) }
-    :take_turn => @take_turn()
     :toggle_slate => (@is_slate_out, @has_used_slate) = (not @is_slate_out, true)
   }
 

@@ -52,7 +52,7 @@ fn handle_keys(edit app: App) {
   ui.intercept_keys(event => {
     match event {
       :key(key, mods) => app.apply(command_for(key, mods) else return false)
-      :paste(text) => for key in text.trim().chars { app.apply(typing(key)) }
+      :paste(text) => for key in pasted_keys(text).chars { app.apply(typing(key)) }
       else => return false
     }
 
@@ -72,7 +72,6 @@ fn command_for(key: Key, mods: Mods) -> Command? {
   match key {
     // These are shortcuts, and aren't typed into an order.
     :char('s' | 'r' | 'w' | '?' | 'q') => none
-    :char(' ') => :take_turn
     :char(other) => typing(other)
     :backspace => :backspace
     :up | :left => :previous_bag
@@ -82,10 +81,19 @@ fn command_for(key: Key, mods: Mods) -> Command? {
   }
 }
 
+// Drops the line ends and tabs around a paste. Its spaces stay, since they may split a number.
+fn pasted_keys(text: Str) -> Text {
+  rest = text.trim_start()
+  inside = rest.trim_end()
+  (before, after) = (text[..text.size - rest.size], rest[inside.size..])
+  " ".repeat(before.count(" ")) + inside + " ".repeat(after.count(" "))
+}
+
 fn typing(key: Char) -> Command {
   match key {
     '+' => :add
     '-' => :vent
+    ' ' => :space
     else => if key.to_digit(10) is some(digit) { :digit(digit) } else { :stray(key) }
   }
 }
@@ -144,6 +152,6 @@ fn status(attempt: Attempt) {
   } else if dive.stranded() is some(at) {
     ui.label("The tank can no longer lift {letter(at)}. Press r to dive again.", style: styles.bad)
   } else {
-    ui.label("Type litres to add, or -litres to vent. Enter goes on, Space takes the turn.")
+    ui.label("Type litres to add, or -litres to vent. Enter on the last bag takes the turn.")
   }
 }

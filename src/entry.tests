@@ -8,6 +8,7 @@ fn typed(keys: Str) -> Entry {
       '0'..='9' => entry.type_digit(key - '0')
       '+' => entry.type_sign(:plus)
       '-' => entry.type_sign(:minus)
+      ' ' => entry.type_space()
       '<' => entry.backspace()
       else => entry.type_stray("{Char(key)}")
     }
@@ -37,12 +38,18 @@ test "Backspace takes off the digits, and then the minus" {
 }
 
 test "a fraction or a sum is shown as it was typed, and isn't an order" {
-  keys = each("+6.5", "-6,5", ".5", "-1/2", "+60+5", "+70-5", "+6x5")
+  keys = each("+6.5", "-6,5", ".5", "-1/2", "+60+5", "+70-5", "+6x5", "+6 5", "+32 1/2", "+60  + 5")
   expect typed(keys).text() == keys
   expect typed(keys).order() is none and not typed(keys).has_too_many_digits()
 }
 
 expect typed("6.5<<").order() == 6 and typed("70-5<<").order() == 70
+
+test "Backspace takes off one space at a time, and those left at the end don't matter" {
+  expect typed("6 5<").order() == 6 and typed("6 5<<5").order() == 65
+  expect typed("6  <5").order() is none and typed("6  <<5").order() == 65
+  expect typed("- <15").order() == -15 and typed("60 + 5<<<<").order() == 60
+}
 
 // Every way to press up to five of these keys.
 fn sequences(keys: [Str]) -> List<Text> {

@@ -4,6 +4,7 @@ import extra/tui { Run, Style }
 import ./attempt { Attempt }
 import ./chain
 import ./dive { Dive }
+import ./entry { Entry }
 import ./load { letter }
 import ./physics
 import ./styles
@@ -49,7 +50,7 @@ fn bag_row(attempt: Attempt, at: Size) {
 }
 
 fn order_field(attempt: Attempt, at: Size) -> Run {
-  typed = fitted(attempt.entries[at].text())
+  typed = fitted(attempt.entries[at])
   if at == attempt.selected {
     Run { text: "▸{typed} ", style: Style { reverse: true, bold: true } }
   } else {
@@ -58,8 +59,12 @@ fn order_field(attempt: Attempt, at: Size) -> Run {
 }
 
 // Only a mistyped order can be too long. Its end is shown, since that's what Backspace takes off.
-fn fitted(order: Str) -> Text {
-  if order.char_count() <= order_width { return order.pad_start(order_width) }
+// Spaces after an order move it left, but never out of sight.
+fn fitted(entry: Entry) -> Text {
+  order = entry.text()
+  if order.char_count() <= order_width {
+    return order.pad_start(max(order_width - entry.spaces, 0)).pad_end(order_width)
+  }
 
   var shown = "…"
   for key in order.char_list().last_items(order_width - 1) { shown.push_char(key) }

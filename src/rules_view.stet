@@ -39,8 +39,7 @@ const topics = [
   Topic {
     title: "Keys",
     body: "Type litres to add, or - and litres to vent. Arrows choose a bag. Enter goes to the "
-      + "next bag, and takes the turn after the last. Space takes it at once. Page Up and Page Down "
-      + "scroll the log.",
+      + "next bag, and takes the turn after the last. Page Up and Page Down scroll the log.",
   },
 ]
 

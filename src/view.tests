@@ -200,10 +200,13 @@ test "the chart gives each wreck's own chests, chains, depth, tank and par" {
 
 test "a decimal point isn't dropped, and the turn waits until it's taken off" {
   var game = Game.new()
-  refused = game.press("\r6.5{each("", "\r", " ")}")
-  expect refused.contains("A  30 kg   10 m   2    0 L ▸ +6.5") and refused.contains("Turn 1, par 2")
+  (next, field) = each(("", "▸ +6.5"), ("\r", "▸ +6.5"), (" ", "▸+6.5"))
+  refused = game.press("\r6.5{next}")
+  expect refused.contains("A  30 kg   10 m   2    0 L {field}")
+    and refused.contains("Turn 1, par 2")
   expect refused.contains("Bag A takes one whole number of litres.")
-  expect game.press("\x7f\x7f\r").contains("tank 94 L  bags 6  vented 0")
+  expect game.press("\x7f".repeat(2 + next.count(" ")) + "\r")
+    .contains("tank 94 L  bags 6  vented 0")
 }
 
 test "no other slip is turned into an order either" {
@@ -214,7 +217,7 @@ test "no other slip is turned into an order either" {
 
 test "a sign with no litres holds up the turn, and the order can then be finished" {
   var game = Game.new()
-  refused = game.press("\r65\r{each("-", "+")}{each(" ", "\r")}")
+  refused = game.press("\r65\r{each("-", "+")}{each(" \r", "\r")}")
   expect refused.contains("A  30 kg    5 m  1½   65 L") and not refused.contains("SPILLS")
   expect refused.contains("Bag A has a sign but no litres.")
   expect game.press("-15\r").contains("★★★  All the gold")
@@ -257,6 +260,16 @@ test "Space doesn't take the turn after the last of several bags" {
   screen = game.press("\r")
   expect screen.contains("A  20 kg    5 m") and screen.contains("B  40 kg   15 m")
   expect screen.contains("tank 35 L")
+}
+
+test "a space stays on the screen, but never pushes the order off it" {
+  expect screen_after("6 5").contains("▸ +6 5") and screen_after("65 ").contains("▸ +65")
+  expect screen_after("65{" ".repeat(20)}").contains("▸+65")
+}
+
+test "a space at either end of a paste can split a number" {
+  keys = each("6{pasted(" 5")}", "{pasted("6 ")}5", "{pasted("6 \n")}5", "6{pasted(" ")}5")
+  expect screen_after(keys) == screen_after("6 5")
 }
 
 test "no key but Enter takes a turn, whether it's typed or pasted" {
