@@ -16,6 +16,13 @@ fn Game.new(size: (Int, Int) = (80, 24)) -> Game {
   Game { app: App.new(), session: ui.Session.new(size) }
 }
 
+// A game in which the dive at this wreck has just been opened.
+fn Game.new_at(wreck: Size) -> Game {
+  var game = Game.new()
+  _ = game.press("{down.repeat(wreck)}\r")
+  game
+}
+
 // Types these keys, and returns the text on the screen.
 fn Game.press(edit self, keys: Str) -> Text {
   @session.send_keys(keys)
@@ -400,4 +407,52 @@ test "the log scrolls back to the tip, and a new turn returns it to the end" {
   expect not game.press("\r\r\r\r\r\r\r").contains("At 10 m the water")
   expect game.press("\x1b[5~\x1b[5~").contains("At 10 m the water")
   expect game.press("\r").contains("Turn 7  order")
+}
+
+fn Game.is_asking(edit self) -> Bool { @press("").contains("Press y for yes") }
+
+test "r asks before it restarts a dive, and only a typed y means yes" {
+  var game = Game.new()
+  before = game.press("\r65\r-15")
+  for no in [Text("\r"), pasted("y")] {
+    expect game.press("r").contains("Turn 2, par 2") and game.is_asking()
+    expect game.press(no) == before
+  }
+
+  expect game.press("ry") == screen_after("")
+}
+
+test "q asks while a dive is kept behind the chart or the rules" {
+  var game = Game.new()
+  (away, back) = each(("w", "\r"), ("?", "?"))
+  _ = game.press("\r65\r{away}q")
+  expect not game.session.has_quit() and game.is_asking()
+  expect game.press("n{back}").contains("Turn 2, par 2") and not game.session.has_quit()
+  _ = game.press("qy")
+  expect game.session.has_quit()
+}
+
+// Nothing begun, a cleared wreck, a spill, a spill with a chest still down, and the warning.
+const nothing_to_lose: List<Text> = [
+  "\r",
+  "\r 6\x7f",
+  "\r65\r-15\r",
+  "\r65\r\r",
+  "{down}\r99\r\r5",
+  "\r50\r-50\r5",
+]
+
+test "r and q don't ask when there's nothing to lose" {
+  var restarted = Game.new(), quit = Game.new()
+  keys = nothing_to_lose[each(0..nothing_to_lose.size)]
+  expect restarted.press("{keys}r").contains("Turn 1, par") and not restarted.is_asking()
+  expect restarted.app.attempt == Game.new_at(restarted.app.highlighted).app.attempt
+  _ = quit.press(keys + each("q", "wq", "?q"))
+  expect quit.session.has_quit()
+}
+
+test "q alone ends a new game" {
+  var game = Game.new()
+  _ = game.press("q")
+  expect game.session.has_quit()
 }
