@@ -456,3 +456,85 @@ test "q alone ends a new game" {
   _ = game.press("q")
   expect game.session.has_quit()
 }
+
+// Every ASCII key by itself, with Alt and pasted, some other keys, and an empty paste.
+fn all_keys() -> List<Text> {
+  var keys: List<Text> = [up, down, "\x1b[Z", "\x1b[5~", "\x1b[6~", "\x1b[3~", "\x1bOP", "é"]
+  keys.push(pasted(""))
+  for code in 0..128 {
+    key = "{Char(u8(code))}"
+    keys.extend([key, "\x1b{key}", pasted(key)])
+  }
+
+  keys
+}
+
+test "no one key loses a dive, on any screen" {
+  before = "\r65\r-15" + each("", "w", "?")
+  for key in all_keys() {
+    if key == "\x03" { continue }  // Ctrl-C
+    var game = Game.new()
+    _ = game.press(before + key)
+    attempt = game.app.attempt
+    expect (key, game.session.has_quit()) == (key, false)
+    expect (key, attempt.dive.log.is_empty()) == (key, false)
+  }
+}
+
+test "every key but y means no, and does nothing else" {
+  // The first has a refusal on the screen, and its log is scrolled back.
+  (before, shortcut) = each(
+    ("\r\r\r\r\r\r\r500\r\x1b[5~", "r"),
+    ("\r65\rs-15", "q"),
+    ("\r65\rw{down}", "q"),
+    ("\r6?", "q"),
+  )
+  var game = Game.new()
+  screen = game.press(before)
+  app = copy game.app
+  for key in all_keys() {
+    if key == "y" or key == "\x03" { continue }
+    _ = game.press(shortcut)
+    expect (key, game.press(key)) == (key, screen)
+    expect game.app == app and not game.session.has_quit()
+  }
+}
+
+test "r and q wait for a yes exactly when a dive is begun and not lost" (seed: u64) {
+  wreck = each(0..wrecks.all.size)
+  var rng = random.new(seed +% u64(wreck)), game = Game.new_at(wreck), screen = game.press("")
+
+  // A careless dive is soon lost, so half of these follow the wreck's plan.
+  whole = if rng.below(2) == 0 {
+    wrecks.all[wreck].plan
+  } else {
+    random_turns(wrecks.all[wreck].start_dive(), seed)
+  }
+
+  turns = whole.first_items(rng.below(min(whole.size, 6) + 1))
+  for orders in turns {
+    loads = copy game.app.attempt.dive.loads
+    for at, order in orders {
+      if loads[at].depth > 0 { screen = game.press("{order}\r") }
+    }
+  }
+
+  // What's at stake is read from the screen, as the player would.
+  has_ended =
+    ["All the gold is aboard", "spilled", "can no longer lift"].any(words => screen.contains(words))
+  typed = ["", " ", "0", "-", "x", "7\t"][rng.below(6)]
+  is_at_stake = not has_ended and not (turns.is_empty() and typed.is_blank())
+
+  (away, shortcut) = [("", "r"), ("", "q"), ("w", "q"), ("?", "q"), ("w?", "q")][rng.below(5)]
+  _ = game.press("{typed}{away}")
+  before = copy game.app.attempt
+  _ = game.press(shortcut)
+  expect game.is_asking() == is_at_stake
+  if is_at_stake {
+    expect game.app.attempt == before and not game.session.has_quit()
+    _ = game.press("y")
+  }
+
+  expect game.session.has_quit() == (shortcut == "q")
+  if shortcut == "r" { expect game.app.attempt == Game.new_at(wreck).app.attempt }
+}
