@@ -11,6 +11,7 @@ None.
 5. A chain never stretches or makes lift out of nothing, and no chest sinks through the seabed.
 6. Every wreck can be cleared with the tank that I'm given.
 7. The dive log shows the sums that really moved my chests.
+8. A dive that I've begun and not lost is never restarted or quit by `r` or `q` unless I say yes, and saying no changes nothing.
 
 ## Other rules
 - Air is counted in whole litres, as measured at the surface.
@@ -18,12 +19,14 @@ None.
 - An order's sign can come before or after its digits, and the last sign counts.
 - Spaces before the number, after it, or between it and its sign don't matter. Any other space makes the order mistyped, as in `6 5`. Backspace takes off the spaces at the end of an order one at a time.
 - Pasted text goes into the order, and never takes a turn, if the terminal marks it as a paste. Its spaces count as typed ones do, and only the line ends and tabs around it are dropped.
+- Spaces alone aren't something typed, so `r` and `q` don't ask about them. Nor does `q` ask about stars alone.
+- Only a small `y` means yes. The question stays open at a click, or at a key that the terminal library doesn't know, such as Menu. Neither does anything.
 - A chain joins two chests, and a wreck can have several pairs.
 - A tug is the sum on the rules page, which doesn't stop at the surface. So a chest that bolts can tug on a slack chain, and spill a partner that would have landed.
 - A chest on the seabed holds its partner down, but never drags it below the chain's reach.
 - A chain is unhooked when either of its chests surfaces, whether it lands or spills.
 - After a spill the other chests can still be raised, but the wreck isn't cleared.
-- A dive is kept while the list of wrecks is open, and dropped if another wreck is chosen.
+- A dive is kept while the list of wrecks is open, and dropped without a question if another wreck is chosen.
 - The slate costs its star for that dive alone.
 - Every wreck is open from the start.
 - Par is the length of one known solution. It may be possible to beat it.

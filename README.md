@@ -24,8 +24,11 @@ Try the first wreck, whose 30 kg chest lies at 10 m. Press Enter to dive. Type `
 | Page Up, Page Down | Scroll the dive log, which has the sums for every turn |
 | `s` | Show the slate, which does the coming turn's sums for you |
 | `r`, `w`, `?`, `q` | Restart, choose a wreck, read the rules, quit |
+| Ctrl-C | Quit at once |
 
 Only Enter takes a turn. Spaces around a number or its sign don't matter, so `- 15` and `15 -` both vent 15 L, but `6 5` and `32 1/2` have to be corrected.
+
+`r` and `q` ask first if you've taken a turn or typed something in an order, and `q` does so on every screen. `y` means yes. Any other key, or a paste, means no and does nothing else. They don't ask once the wreck is cleared, a chest has spilled, or you've been warned that a chest is past lifting.
 
 Clearing a wreck earns a star, with another for doing it within par, and another for not using the slate.
 
@@ -39,6 +42,7 @@ These hold for any dive and any orders:
 - The air that's stored, bagged and vented always adds up to the tank. The tank is never refilled, and the vented total never falls.
 - Orders in whole litres are refused only if the tank or a bag hasn't the air, or the bag is out of the water. Then nothing changes, and the reason is a true one. Otherwise each bag gets exactly its order. No orders can crash a turn.
 - A dive only moves on at the command that Enter gives, and then by one turn, with the order that was read from each bag's field. If any field can't be read, it doesn't move on.
+- When the game finds that there's something to lose, a request to restart or quit only asks the question, and answering no changes nothing else in the game. Finding that out, and which keys mean yes and no, are only tested.
 - A chain never stretches. It pulls equally on both chests, and only if it ends the turn taut or its upper chest surfaces. Nothing tugs a chest that has no chain, and if neither chest has lift to spare, a chain gives them none.
 - A tug is exactly what the rules page says: half of the difference in spare lift that the slack doesn't take up. If the weaker chest ends the turn on the seabed, the tug is whatever the stronger has beyond the lift that takes it to the chain's end.
 - A chest is found to be past lifting only if its bag's air and the whole tank wouldn't lift it, and the same is true of any chest that it's chained to. No orders ever raise it after that. If there are such chests, one is always found.
@@ -49,6 +53,7 @@ The proofs stop at the game's numbers. They don't cover reading the keys or draw
 ## What's only tested
 - Every wreck can be cleared with its tank, in par. A test types a solution to each one into the game. Par isn't shown to be the shortest.
 - How keys become an order, that Enter takes a turn whose orders are good, and that no other key does. Every run of up to five keys from a small set of digits, signs, Space and a decimal point is tried, and so are orders that are partly pasted, every ASCII key, and the usual ways that terminals send Backspace, Enter and the arrows.
+- That `r` and `q` ask just when a dive is begun and not lost, on generated dives at every wreck. Every ASCII key is tried as a stray key on each screen, and as an answer.
 - That the screen shows the game's numbers. At every wreck, generated dives check each bag's row, each chain's slack, the air totals and where the chests are drawn, after every turn.
 - The log's text. Generated dives check every word and number of it against the recorded moves, and check its advice by trying the amounts of air.
 - How fractions are written, the wording of refusals, the slate, the stars, and that the warning about a chest that's past lifting is shown.
@@ -64,4 +69,4 @@ The proofs stop at the game's numbers. They don't cover reading the keys or draw
 | wrecks | The wrecks, each with a solution |
 | entry, attempt, app | The state of the game, and what the player can do to it |
 | log, replay | A turn as sums, and as moving figures |
-| view, chart_view, dive_view, rules_view, gauges, sea, styles | The screens and their keys |
+| view, chart_view, dive_view, rules_view, question_view, gauges, sea, styles | The screens and their keys |

@@ -5,8 +5,11 @@ import ./wrecks
 
 pub type Screen = chart | dive
 
+// The ways to leave a dive that the player may be asked about first.
+pub type Exit = restart | quit
+
 // `stars` has the best result at each wreck. `attempt` is at the wreck whose position is `moored`,
-// and is kept while the player looks at the chart.
+// and is kept while the player looks at the chart. `question` is waiting for a yes or a no.
 pub type App {
   pub readonly screen: Screen = :chart,
   pub is_reading_rules: Bool = false,
@@ -14,6 +17,8 @@ pub type App {
   pub readonly stars: List<Stars>,
   pub readonly attempt: Attempt,
   pub readonly replay_frame: FrameNumber = replay.last_frame,
+  pub readonly question: Exit? = none,
+  pub readonly has_quit: Bool = false,
   moored: Size = 0,
 }
 
@@ -37,7 +42,35 @@ pub fn App.dive(edit self) {
   @screen = :dive
 }
 
-pub fn App.restart(edit self) { @attempt = Attempt.new(wrecks.all[@moored]) }
+pub fn App.request(edit self, exit: Exit) {
+  // If there's something to lose, this only asks.
+  claim if (old @attempt).has_something_to_lose() {
+    identical(self, App { ..old self, question: exit })
+  } else {
+    @question == old @question and @has_left_by(exit)
+  }
+
+  if @attempt.has_something_to_lose() { @question = exit } else { @leave(exit) }
+}
+
+pub fn App.answer(edit self, is_yes: Bool) {
+  require @question is not none
+
+  // Saying no changes nothing, and saying yes does what was asked.
+  claim if not is_yes { identical(self, App { ..old self, question: none }) }
+  claim if is_yes and old @question is some(exit) { @question is none and @has_left_by(exit) }
+
+  if @question.take() is some(exit) and is_yes { @leave(exit) }
+}
+
+fn App.leave(edit self, exit: Exit) {
+  match exit {
+    :restart => @restart()
+    :quit => @has_quit = true
+  }
+}
+
+fn App.restart(edit self) { @attempt = Attempt.new(wrecks.all[@moored]) }
 
 // Once a wreck is cleared, the chart suggests the next one.
 pub fn App.show_chart(edit self) {
@@ -59,4 +92,11 @@ pub fn App.advance_replay(edit self) {
   require @is_replaying()
 
   @replay_frame += 1
+}
+
+spec fn App.has_left_by(self, exit: Exit) -> Bool {
+  match exit {
+    :restart => @attempt.dive.log.is_empty() and @attempt.dive.stored == @attempt.dive.tank
+    :quit => @has_quit
+  }
 }

@@ -41,6 +41,14 @@ pub fn Attempt.stars(self) -> Stars {
   1 + [@dive.log.size <= @wreck.par(), not @has_used_slate].count(is_earned => is_earned)
 }
 
+pub fn Attempt.has_typed_orders(self) -> Bool { @entries.any(each => not each.is_blank()) }
+
+// Whether the dive has been begun, and the player hasn't been told that it's won or lost.
+pub fn Attempt.has_something_to_lose(self) -> Bool {
+  if @dive.is_cleared() or @dive.has_spilled() or @dive.stranded() is not none { return false }
+  not @dive.log.is_empty() or @has_typed_orders()
+}
+
 // What the slate shows: the turn that the typed orders would give. It fails if they'd be refused.
 pub fn Attempt.forecast(self) -> List<Move> {
   var trial = copy @dive

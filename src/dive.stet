@@ -36,6 +36,8 @@ pub fn Dive.is_over(self) -> Bool { @loads.all(each => each.fate is not :in_wate
 
 pub fn Dive.is_cleared(self) -> Bool { @loads.all(each => each.fate is :landed) }
 
+pub fn Dive.has_spilled(self) -> Bool { @loads.any(each => each.fate is :spilled) }
+
 // Finds a load that can never rise again, because the whole tank wouldn't lift it or its partner.
 // A dive can be hopeless in subtler ways, which this doesn't notice.
 pub fn Dive.stranded(self) -> Size? {

@@ -60,7 +60,7 @@ fn handle_keys(edit app: App) {
   })
 
   if ui.is_pressed(:char('s'), help: "slate") { app.apply(:toggle_slate) }
-  if ui.is_pressed(:char('r'), help: "restart") { app.restart() }
+  if ui.is_pressed(:char('r'), help: "restart") { app.request(:restart) }
   if ui.is_pressed(:char('w'), help: "wrecks") or ui.is_pressed(:escape) { app.show_chart() }
 }
 

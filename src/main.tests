@@ -14,14 +14,14 @@ test "q quits, and the terminal is put back" {
   // If the q were lost, the program would rightly keep running.
   run_as_written()
   Stdin.after(1s, "\r65\r")
-  Stdin.after(2s, "q")
+  Stdin.after(2s, "qy")
   expect main() == 0 and Terminal.mode is :normal
   expect Stdout.out.contains("32 1/2")
 }
 
-test "Ctrl-C isn't a success" {
+test "Ctrl-C quits at once, even at the question, and isn't a success" {
   run_as_written()
-  Stdin.after(1s, "\x03")
+  Stdin.after(1s, each("", "\r65\r", "\r65\rr", "\r65\rq") + "\x03")
   expect main() == 130
 }
 

@@ -39,7 +39,8 @@ const topics = [
   Topic {
     title: "Keys",
     body: "Type litres to add, or - and litres to vent. Arrows choose a bag. Enter goes to the "
-      + "next bag, and takes the turn after the last. Page Up and Page Down scroll the log.",
+      + "next bag, and takes the turn after the last. Page Up and Page Down scroll the log. "
+      + "If r (restart) or q (quit) would lose a dive, the game asks first, and y means yes.",
   },
 ]
 

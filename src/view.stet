@@ -3,11 +3,13 @@ import extra/term_ui as ui
 import ./app { App }
 import ./chart_view
 import ./dive_view
+import ./question_view
 import ./rules_view
 
 // This runs again after every key or timer, so change the state only inside a handler, such as
 // `if ui.is_pressed(…)` or `if ui.every(…)`.
 pub fn show(edit app: App) {
+  question_view.take_answer(edit app)
   if app.is_reading_rules {
     rules_view.show(edit app)
   } else {
@@ -19,6 +21,8 @@ pub fn show(edit app: App) {
     if ui.is_pressed(:char('?'), help: "rules") { app.is_reading_rules = true }
   }
 
-  if ui.is_pressed(:char('q'), help: "quit") { ui.quit() }
+  if ui.is_pressed(:char('q'), help: "quit") { app.request(:quit) }
   ui.key_help()
+  if app.question is some(exit) { question_view.show(app, exit) }
+  if app.has_quit { ui.quit() }
 }

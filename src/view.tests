@@ -320,7 +320,7 @@ test "a narrow terminal keeps the numbers, and leaves out the picture" {
 test "a screen of any size can be drawn" (columns: u8, rows: u8) {
   var game = Game.new((Int(columns), Int(rows)))
   _ = game.press("")
-  for keys in ["\r65\r", "s", "?"] { _ = game.press(keys) }
+  for keys in ["\r65\r", "s", "?", "q"] { _ = game.press(keys) }
 }
 
 test "every wreck can be cleared from the keyboard, for all the stars" {
@@ -351,7 +351,7 @@ test "a slow dive earns less, and a worse dive doesn't take a star away" {
 test "a dive waits while the chart is open, unless another wreck is chosen" {
   expect screen_after("65\rw\r").contains("Turn 2, par 2")
   expect screen_after("65\rw{down}\r").contains("Turn 1, par 3")
-  expect screen_after("65\rr").contains("tank 100 L")
+  expect screen_after("65\rry").contains("tank 100 L")
 }
 
 test "the player is told when there's too little air left" {
@@ -386,7 +386,7 @@ test "no keys or clicks upset the game" (choices: List<u8>) {
       game.session.send_keys(["1", "5", "90", "-", " ", "\r", "\t", "\x7f"][choice % 8])
     }
 
-    expect game.press("").contains("quit")
+    expect game.press("").contains("quit") or game.is_asking()
   }
 }
 
@@ -451,6 +451,26 @@ test "r and q don't ask when there's nothing to lose" {
   expect quit.session.has_quit()
 }
 
+test "the question says what would be lost" {
+  (keys, loss) = each(
+    ("6r", "You would lose what you've typed at The Rowing Boat. Press y"),
+    ("65\rq", "You would lose 1 turn at The Rowing Boat. Press y"),
+    ("65\r-15\rw\r\r\r\r\r4r", "2 turns and what you've typed at The Herring Smack. Press y"),
+    ("65\r-15\rw\r\r\rw{up}q", "1 turn at The Herring Smack. Your 3 stars would go too. Press y"),
+  )
+  inside_box = screen_after(keys).lines().filter_map(line => line.split_text("│").get(1))
+  expect single_spaced(inside_box.join(" ")).contains(loss)
+}
+
+test "the mouse can't choose another wreck behind the question" {
+  var game = Game.new()
+  before = game.press("\r65\rw")
+  (click, wheel) = ("\x1b[<0;8;11M\x1b[<0;8;11m", "\x1b[<65;8;11M")
+  expect game.press("q{click}{wheel}n") == before and game.app.highlighted == 0
+  _ = game.press(click)
+  expect game.app.highlighted == 2
+}
+
 test "q alone ends a new game" {
   var game = Game.new()
   _ = game.press("q")
@@ -463,7 +483,8 @@ fn all_keys() -> List<Text> {
   keys.push(pasted(""))
   for code in 0..128 {
     key = "{Char(u8(code))}"
-    keys.extend([key, "\x1b{key}", pasted(key)])
+    keys.extend([key, pasted(key)])
+    if key != "\x1b" { keys.push("\x1b{key}") }  // Two escapes are two keys.
   }
 
   keys

@@ -1,0 +1,42 @@
+// The question that's asked before a dive is thrown away.
+import extra/term_ui as ui
+import ./app { App, Exit }
+import ./styles
+
+table title(exit: Exit) -> Str {
+  :restart => "Restart this dive?"
+  :quit    => "Quit the game?"
+}
+
+// Takes the next key or paste as the answer. Call this before anything else that takes keys.
+pub fn take_answer(edit app: App) {
+  ui.intercept_keys(event => {
+    if app.question is none or event is :key(:char('c'), :ctrl) { return false }
+
+    app.answer(event is :key(:char('y'), :plain))
+    true
+  })
+}
+
+// This is drawn over the screen, so that what's behind it keeps its scroll position.
+pub fn show(app: App, exit: Exit) {
+  ui.dialog("question", title(exit), gap: 1, children: () => {
+    ui.text(loss(app, exit), style: styles.bad)
+    ui.text("Press y for yes, or any other key for no.")
+  })
+}
+
+fn loss(app: App, exit: Exit) -> Text {
+  var parts = List<Text>()
+  turns = app.attempt.dive.log.size
+  if turns > 0 { parts.push(turns.with_noun("turn", "turns")) }
+  if app.attempt.has_typed_orders() { parts.push("what you've typed") }
+
+  var text = "You would lose {parts.join(" and ")} at {app.attempt.wreck.name}."
+  stars = app.stars.sum()
+  if exit is :quit and stars > 0 {
+    text.add(" Your {stars.with_noun("star", "stars")} would go too.")
+  }
+
+  text
+}
