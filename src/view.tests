@@ -369,6 +369,28 @@ test "the slate does the sums before the turn is taken, at the cost of a star" {
   expect game.press("s\r").contains("★★☆  All the gold")
 }
 
+test "the s in a mistyped order doesn't bring the slate out, or cost its star" {
+  var game = Game.new()
+  screen = game.press("\r65\r-15litres")
+  expect screen.contains("Turn 2, par 2") and screen.contains("A  30 kg    5 m  1½   65 L")
+  expect not screen.contains("Slate") and screen.contains("Bag A takes one whole number")
+  expect game.press("\x7f\x7f\x7f\r").contains("★★★  All the gold")
+}
+
+test "s says what's wrong with any bag's order, and can still put the slate away" {
+  (order, reason) = each(
+    ("-", "Bag A has a sign but no litres."),
+    ("4 5", "Bag A takes one whole number"),
+    ("12345", "No tank holds that much."),
+  )
+  refused = screen_after("w{down}\r{order}\t9s")
+  expect refused.contains(reason) and not refused.contains("Slate")
+  expect refused.contains("▸   +9")
+
+  expect screen_after("s{order}").contains("Slate: {reason}")
+  expect not screen_after("s{order}s").contains("Slate")
+}
+
 test "the rules fit on one screen, and the dive is as it was afterward" {
   rules = screen_after("6?5")
   expect rules.contains("Pressure is 1 bar") and rules.contains("scroll the log")
