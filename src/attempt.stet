@@ -60,6 +60,13 @@ pub fn Attempt.apply(edit self, command: Command) {
   // Only Enter changes the dive, and then by one turn with just the orders that were typed.
   claim identical(@dive, old @dive) or (command is :confirm and has_obeyed(old self, @dive))
 
+  // The slate comes out, and costs its star, just when it's asked for and every order can be read.
+  spec is_asked = command is :toggle_slate and not (old @dive).is_over()
+  spec can_be_read = every each in old @entries { each.order() is not none }
+  spec comes_out = is_asked and can_be_read and not old @is_slate_out
+  claim @is_slate_out == (comes_out or (old @is_slate_out and not is_asked))
+  claim @has_used_slate == (comes_out or old @has_used_slate)
+
   if @dive.is_over() { return }
 
   @notice = ""
