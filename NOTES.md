@@ -28,6 +28,7 @@ None.
 - After a spill the other chests can still be raised, but the wreck isn't cleared.
 - A dive is kept while the list of wrecks is open, and dropped without a question if another wreck is chosen.
 - The slate costs its star for that dive alone.
+- When `s` is refused for an order that can't be read, the selected bag stays the same.
 - Every wreck is open from the start.
 - Par is the length of one known solution. It may be possible to beat it.
 - The warning that a chest can't be lifted is never wrong.

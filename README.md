@@ -22,7 +22,7 @@ Try the first wreck, whose 30 kg chest lies at 10 m. Press Enter to dive. Type `
 | Arrows, Tab | Choose a bag |
 | Enter | Go to the next bag, or take the turn after the last |
 | Page Up, Page Down | Scroll the dive log, which has the sums for every turn |
-| `s` | Show the slate, which does the coming turn's sums for you |
+| `s` | Show the slate, which does the coming turn's sums for you, or put it away |
 | `r`, `w`, `?`, `q` | Restart, choose a wreck, read the rules, quit |
 | Ctrl-C | Quit at once |
 
@@ -30,7 +30,7 @@ Only Enter takes a turn. Spaces around a number or its sign don't matter, so `- 
 
 `r` and `q` ask first if you've taken a turn or typed something in an order, and `q` does so on every screen. `y` means yes. Any other key, or a paste, means no and does nothing else. They don't ask once the wreck is cleared, a chest has spilled, or you've been warned that a chest is past lifting.
 
-Clearing a wreck earns a star, with another for doing it within par, and another for not using the slate.
+Clearing a wreck earns a star, with another for doing it within par, and another for not using the slate. While any order can't be read, `s` says what's wrong with it, and doesn't bring the slate out or cost its star.
 
 The game warns you when the whole tank could no longer lift a chest. A dive can be hopeless in other ways, and may then go without a warning.
 
@@ -43,6 +43,7 @@ These hold for any dive and any orders:
 - Orders in whole litres are refused only if the tank or a bag hasn't the air, or the bag is out of the water. Then nothing changes, and the reason is a true one. Otherwise each bag gets exactly its order. No orders can crash a turn.
 - A dive only moves on at the command that Enter gives, and then by one turn, with the order that was read from each bag's field. If any field can't be read, it doesn't move on.
 - When the game finds that there's something to lose, a request to restart or quit only asks the question, and answering no changes nothing else in the game. Finding that out, and which keys mean yes and no, are only tested.
+- The slate comes out, and counts as used, just when it's asked for during a dive and every bag's field can be read. It can be put away whatever is typed.
 - A chain never stretches. It pulls equally on both chests, and only if it ends the turn taut or its upper chest surfaces. Nothing tugs a chest that has no chain, and if neither chest has lift to spare, a chain gives them none.
 - A tug is exactly what the rules page says: half of the difference in spare lift that the slack doesn't take up. If the weaker chest ends the turn on the seabed, the tug is whatever the stronger has beyond the lift that takes it to the chain's end.
 - A chest is found to be past lifting only if its bag's air and the whole tank wouldn't lift it, and the same is true of any chest that it's chained to. No orders ever raise it after that. If there are such chests, one is always found.
@@ -56,7 +57,7 @@ The proofs stop at the game's numbers. They don't cover reading the keys or draw
 - That `r` and `q` ask just when a dive is begun and not lost, on generated dives at every wreck. Every ASCII key is tried as a stray key on each screen, and as an answer.
 - That the screen shows the game's numbers. At every wreck, generated dives check each bag's row, each chain's slack, the air totals and where the chests are drawn, after every turn.
 - The log's text. Generated dives check every word and number of it against the recorded moves, and check its advice by trying the amounts of air.
-- How fractions are written, the wording of refusals, the slate, the stars, and that the warning about a chest that's past lifting is shown.
+- How fractions are written, the wording of refusals, the slate's sums, the stars, and that the warning about a chest that's past lifting is shown.
 
 ## What's checked at run time
 - That each chain joins two chests and reaches from ledge to ledge, as a dive starts.

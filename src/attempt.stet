@@ -80,11 +80,22 @@ pub fn Attempt.apply(edit self, command: Command) {
     :previous_bag => @select_bag(-1)
     :next_bag => @select_bag(1)
     :confirm => if @bags().last() == @selected { @take_turn() } else { @select_bag(1) }
-    :toggle_slate => (@is_slate_out, @has_used_slate) = (not @is_slate_out, true)
+    :toggle_slate => @toggle_slate()
   }
 
   // A sign by itself isn't a mistake yet, since its litres may follow.
   if @entries[@selected].has_stray_keys() { @notice = @explain(:mistyped(@selected)) }
+}
+
+// An s in an order that can't be read is likely part of the slip, and the slate would have no sums.
+fn Attempt.toggle_slate(edit self) {
+  if @is_slate_out {
+    @is_slate_out = false
+  } else if @entries.find_where(each => each.order() is none) is some(at) {
+    @notice = @explain(:mistyped(at))
+  } else {
+    (@is_slate_out, @has_used_slate) = (true, true)
+  }
 }
 
 // The positions of the loads that are still in the water.

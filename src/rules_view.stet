@@ -40,6 +40,7 @@ const topics = [
     title: "Keys",
     body: "Type litres to add, or - and litres to vent. Arrows choose a bag. Enter goes to the "
       + "next bag, and takes the turn after the last. Page Up and Page Down scroll the log. "
+      + "s shows the slate, once every order can be read, or puts it away. "
       + "If r (restart) or q (quit) would lose a dive, the game asks first, and y means yes.",
   },
 ]
