@@ -10,7 +10,10 @@ import ./physics
 import ./styles
 
 pub const width = 35
+
+// A good order fits in `order_width`, and a mistyped one may run on to the end of its row.
 const order_width = 5
+const max_order_width = 7
 
 const stored_style = Style { color: :cyan }
 const bagged_style = Style { color: :yellow }
@@ -50,11 +53,11 @@ fn bag_row(attempt: Attempt, at: Size) {
 }
 
 fn order_field(attempt: Attempt, at: Size) -> Run {
-  typed = fitted(attempt.entries[at])
+  typed = fitted(attempt.entries[at]).pad_end(order_width + 1)
   if at == attempt.selected {
-    Run { text: "▸{typed} ", style: Style { reverse: true, bold: true } }
+    Run { text: "▸{typed}", style: Style { reverse: true, bold: true } }
   } else {
-    Run { text: " {typed} " }
+    Run { text: " {typed}" }
   }
 }
 
@@ -62,12 +65,12 @@ fn order_field(attempt: Attempt, at: Size) -> Run {
 // Spaces after an order move it left, but never out of sight.
 fn fitted(entry: Entry) -> Text {
   order = entry.text()
-  if order.char_count() <= order_width {
-    return order.pad_start(max(order_width - entry.spaces, 0)).pad_end(order_width)
+  if order.char_count() <= max_order_width {
+    return order.pad_start(max(order_width - entry.spaces, 0))
   }
 
   var shown = "…"
-  for key in order.char_list().last_items(order_width - 1) { shown.push_char(key) }
+  for key in order.char_list().last_items(max_order_width - 1) { shown.push_char(key) }
   shown
 }
 

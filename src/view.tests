@@ -234,7 +234,12 @@ test "a fifth digit doesn't leave an order for the first four" {
   var game = Game.new()
   screen = game.press("{down.repeat(5)}\r12345\r\r\r")
   expect screen.contains("tank 1260 L") and screen.contains("No tank holds that much.")
-  expect screen.contains("▸…2345")
+  expect screen.contains("▸+12345")
+}
+
+test "a mistyped order is shown whole if its row has room, or else by its end" {
+  (keys, field) = each(("32 1/2", "▸+32 1/2"), ("60 + 5", "▸+60 + 5"), ("12345678", "▸…345678"))
+  expect gauges_on(screen_after(keys))[1] == "A 30 kg 10 m 2 0 L {field}"
 }
 
 test "a mistyped order holds up every bag and the slate, and is selected" {
@@ -373,6 +378,7 @@ test "the s in a mistyped order doesn't bring the slate out, or cost its star" {
   var game = Game.new()
   screen = game.press("\r65\r-15litres")
   expect screen.contains("Turn 2, par 2") and screen.contains("A  30 kg    5 m  1½   65 L")
+  expect screen.contains("▸-15lit")
   expect not screen.contains("Slate") and screen.contains("Bag A takes one whole number")
   expect game.press("\x7f\x7f\x7f\r").contains("★★★  All the gold")
 }
