@@ -242,6 +242,13 @@ test "a mistyped order is shown whole if its row has room, or else by its end" {
   expect gauges_on(screen_after(keys))[1] == "A 30 kg 10 m 2 0 L {field}"
 }
 
+test "a zero-width space is refused, and shown by a mark that Backspace takes off" {
+  var game = Game.new()
+  refused = game.press("\r{pasted("65\u{200b}")}\r")
+  expect refused.contains("Turn 1, par 2") and refused.contains("▸ +65□")
+  expect game.press("\x7f\r").contains("A  30 kg    5 m")
+}
+
 test "a mistyped order holds up every bag and the slate, and is selected" {
   var game = Game.new()
   screen = game.press("{down}\rs1.5\r45\r")
