@@ -18,6 +18,7 @@ None.
 - An order that isn't one whole number up to 9999, such as `6.5`, `60+5`, `12345` or a sign by itself, stays on the screen as typed, and no turn is taken until it's corrected. It's never rounded.
 - An order's sign can come before or after its digits, and the last sign counts.
 - Spaces before the number, after it, or between it and its sign don't matter. Any other space makes the order mistyped, as in `6 5`. Backspace takes off the spaces at the end of an order one at a time.
+- Only the plain space counts as a space. A no-break space, like any other character that can't be seen, is shown as `□` and makes the order mistyped.
 - Pasted text goes into the order, and never takes a turn, if the terminal marks it as a paste. Its spaces count as typed ones do, and only the line ends and tabs around it are dropped.
 - Spaces alone aren't something typed, so `r` and `q` don't ask about them. Nor does `q` ask about stars alone.
 - Only a small `y` means yes. The question stays open at a click, or at a key that the terminal library doesn't know, such as Menu. Neither does anything.

@@ -26,7 +26,7 @@ Try the first wreck, whose 30 kg chest lies at 10 m. Press Enter to dive. Type `
 | `r`, `w`, `?`, `q` | Restart, choose a wreck, read the rules, quit |
 | Ctrl-C | Quit at once |
 
-Only Enter takes a turn. Spaces around a number or its sign don't matter, so `- 15` and `15 -` both vent 15 L, but `6 5` and `32 1/2` have to be corrected.
+Only Enter takes a turn. Spaces around a number or its sign don't matter, so `- 15` and `15 -` both vent 15 L, but `6 5` and `32 1/2` have to be corrected. So does a character that can't be seen, which the field shows as `□`.
 
 `r` and `q` ask first if you've taken a turn or typed something in an order, and `q` does so on every screen. `y` means yes. Any other key, or a paste, means no and does nothing else. They don't ask once the wreck is cleared, a chest has spilled, or you've been warned that a chest is past lifting.
 
@@ -56,6 +56,7 @@ The proofs stop at the game's numbers. They don't cover reading the keys or draw
 - How keys become an order, that Enter takes a turn whose orders are good, and that no other key does. Every run of up to five keys from a small set of digits, signs, Space and a decimal point is tried, and so are orders that are partly pasted, every ASCII key, and the usual ways that terminals send Backspace, Enter and the arrows.
 - That `r` and `q` ask just when a dive is begun and not lost, on generated dives at every wreck. Every ASCII key is tried as a stray key on each screen, and as an answer.
 - That the screen shows the game's numbers. At every wreck, generated dives check each bag's row, each chain's slack, the air totals and where the chests are drawn, after every turn.
+- That a character that can't be seen is shown by a mark. Both ends of each of Unicode's ranges of such characters are tried.
 - The log's text. Generated dives check every word and number of it against the recorded moves, and check its advice by trying the amounts of air.
 - How fractions are written, the wording of refusals, the slate's sums, the stars, and that the warning about a chest that's past lifting is shown.
 

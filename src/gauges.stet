@@ -1,4 +1,5 @@
 // The numbers that the player works from: each bag with its order, the chains, and the air.
+import unicode
 import extra/term_ui as ui
 import extra/tui { Run, Style }
 import ./attempt { Attempt }
@@ -14,6 +15,12 @@ pub const width = 35
 // A good order fits in `order_width`, and a mistyped one may run on to the end of its row.
 const order_width = 5
 const max_order_width = 7
+
+const unseen_mark: Char = '□'
+
+// Unicode has no property for these, which are printable but drawn as nothing: the blank Braille
+// pattern, the stand-in for an embedded object, two blank hieroglyphs and the null notehead.
+const blank_symbols = "\u{2800}\u{fffc}\u{13441}\u{13442}\u{1d159}"
 
 const stored_style = Style { color: :cyan }
 const bagged_style = Style { color: :yellow }
@@ -53,7 +60,7 @@ fn bag_row(attempt: Attempt, at: Size) {
 }
 
 fn order_field(attempt: Attempt, at: Size) -> Run {
-  typed = fitted(attempt.entries[at]).pad_end(order_width + 1)
+  typed = fitted(attempt.entries[at])
   if at == attempt.selected {
     Run { text: "▸{typed}", style: Style { reverse: true, bold: true } }
   } else {
@@ -64,14 +71,21 @@ fn order_field(attempt: Attempt, at: Size) -> Run {
 // Only a mistyped order can be too long. Its end is shown, since that's what Backspace takes off.
 // Spaces after an order move it left, but never out of sight.
 fn fitted(entry: Entry) -> Text {
-  order = entry.text()
-  if order.char_count() <= max_order_width {
-    return order.pad_start(max(order_width - entry.spaces, 0))
+  var end = ""
+  for key in entry.text().char_list().last_items(max_order_width + 1) {
+    end.push_char(if can_be_seen(key) { key } else { unseen_mark })
   }
 
-  var shown = "…"
-  for key in order.char_list().last_items(max_order_width - 1) { shown.push_char(key) }
-  shown
+  shown = unicode.truncate_start(end, max_order_width)
+  unicode.pad_end(unicode.pad_start(shown, max(order_width - entry.spaces, 0)), order_width + 1)
+}
+
+// A plain space counts, since it's seen as the gap before the next key.
+fn can_be_seen(key: Char) -> Bool {
+  unicode.is_printable(key)
+    and unicode.char_width(key) > 0
+    and not unicode.is_default_ignorable(key)
+    and not blank_symbols.chars.has(key)
 }
 
 fn chain_rows(dive: Dive) {
