@@ -29,8 +29,12 @@ fn main() {
   terminal = Exec.stream(child, :input) else panic("it has no terminal")
   var screen = tui.Pane.new(80, 24, 0)
   wait_for(terminal, edit screen, "The Rowing Boat")
-  terminal.add("\r65\r-15\r".bytes)
-  wait_for(terminal, edit screen, "All the gold is aboard")
+  terminal.add("\r65\r-15litr".bytes)
+  wait_for(terminal, edit screen, "Restart this dive?")
+  terminal.add("es".bytes)
+  wait_for(terminal, edit screen, "-15lit")
+  terminal.add("\x7f\x7f\x7f\r".bytes)
+  wait_for(terminal, edit screen, "★★★  All the gold is aboard")
   terminal.add("q".bytes)
 
   // Read to the end, since it can't end while the terminal's buffer is full.
