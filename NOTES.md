@@ -16,7 +16,7 @@ None.
 ## Other rules
 - Air is counted in whole litres, as measured at the surface.
 - An order that isn't one whole number up to 9999, such as `6.5`, `60+5`, `12345` or a sign by itself, stays on the screen as typed, and no turn is taken until it's corrected. It's never rounded.
-- An order's sign can come before or after its digits, and the last sign counts.
+- An order's sign can come before or after its digits, and the last sign counts. Once a mistake follows a sign after the digits, as in `15-x`, that sign has to be taken off too.
 - Spaces before the number, after it, or between it and its sign don't matter. Any other space makes the order mistyped, as in `6 5`. Backspace takes off the spaces at the end of an order one at a time.
 - Only the plain space counts as a space. A no-break space, like any other character that can't be seen, is shown as `□` and makes the order mistyped.
 - Pasted text goes into the order, and never takes a turn, if the terminal marks it as a paste. Its spaces count as typed ones do, and only the line ends and tabs around it are dropped.
