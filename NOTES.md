@@ -11,7 +11,10 @@ None.
 5. A chain never stretches or makes lift out of nothing, and no chest sinks through the seabed.
 6. Every wreck can be cleared with the tank that I'm given.
 7. The dive log shows the sums that really moved my chests.
-8. A dive that I've begun and not lost is never restarted or quit by `r` or `q` unless I say yes, and saying no changes nothing.
+8. A dive that I've begun and not lost is never restarted, quit by `q` or left for another wreck unless I say yes, and saying no changes nothing.
+9. A ground and a number always give the same wreck, on any machine and whatever I played before.
+10. Every one of the 3,996 numbered wrecks is cleared, in par, by typing the answer that I'm shown.
+11. Once I've seen an answer, no dive at that wreck earns more than one star in that game. Stars already won stay.
 
 ## Other rules
 - Air is counted in whole litres, as measured at the surface.
@@ -20,17 +23,28 @@ None.
 - Spaces before the number, after it, or between it and its sign don't matter. Any other space makes the order mistyped, as in `6 5`. Backspace takes off the spaces at the end of an order one at a time.
 - Only the plain space counts as a space. A no-break space, like any other character that can't be seen, is shown as `□` and makes the order mistyped.
 - Pasted text goes into the order, and never takes a turn, if the terminal marks it as a paste. Its spaces count as typed ones do, and only the line ends and tabs around it are dropped.
-- Spaces alone aren't something typed, so `r` and `q` don't ask about them. Nor does `q` ask about stars alone.
+- Spaces alone aren't something typed, so `r`, `q` and choosing another wreck don't ask about them. Nor does `q` ask about stars alone.
 - Only a small `y` means yes. The question stays open at a click, or at a key that the terminal library doesn't know, such as Menu. Neither does anything.
 - A chain joins two chests, and a wreck can have several pairs.
 - A tug is the sum on the rules page, which doesn't stop at the surface. So a chest that bolts can tug on a slack chain, and spill a partner that would have landed.
 - A chest on the seabed holds its partner down, but never drags it below the chain's reach.
 - A chain is unhooked when either of its chests surfaces, whether it lands or spills.
 - After a spill the other chests can still be raised, but the wreck isn't cleared.
-- A dive is kept while the list of wrecks is open, and dropped without a question if another wreck is chosen.
+- A dive is kept while the list of wrecks is open, and choosing its wreck goes back to it unless it's over.
 - The slate costs its star for that dive alone.
 - When `s` is refused for an order that can't be read, the selected bag stays the same.
 - Every wreck is open from the start.
-- Par is the length of one known solution. It may be possible to beat it.
+- Par is the length of the wreck's answer. Only where there's a chain may it be possible to beat it.
 - The warning that a chest can't be lifted is never wrong.
 - On a terminal under 80 columns wide, the picture is left out.
+- No two numbered wrecks have the same weights on the same ledges, even in different grounds.
+- Numbers in a row never have the same ledges, and their first chests differ by at least 30 kg.
+- On a ground's row, every character but `q` and `?` is typed into the number, and so is a paste. The first one replaces the number, even if it isn't a digit. Backspace before any typing takes off the last digit.
+- Spaces around a wreck's number and zeros before it don't matter. A sign makes it a bad number.
+- While its number is bad or empty, a row shows no figures, and Left and Right are refused as Enter is.
+- After a clear at the last of the eight wrecks, the list stays on it.
+- `a` asks about an answer that I haven't seen even if there's no dive to lose. It's no longer typed into an order, unless it's pasted.
+- A dive that was cleared before I saw the answer goes on showing the stars that it won.
+- At the answer, only scrolling, Escape, `?`, `q` and Ctrl-C do anything.
+- A dive is lost, and `a` is mentioned, as soon as a chest spills or is past lifting.
+- The question at `q` gives one total, of the stars at the eight wrecks and in open water.
