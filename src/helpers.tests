@@ -1,7 +1,7 @@
 import random
 import ./dive { Dive }
 import ./force { kg }
-import ./load { Order }
+import ./load { Chest, Order }
 
 // These are written out, so that a test doesn't share a slip with the code.
 pub const letters: List<Text> = ["A", "B", "C", "D"]
@@ -54,4 +54,38 @@ pub fn meaning(keys: Str) -> Int? {
   litres = try keys.trim_chars(ascii_set("+- ")).parse_digits(10)
   if litres > 9999 { return none }
   if keys.bytes.last_where(key => key is '+' | '-') == '-' { -litres } else { litres }
+}
+
+// For each number of turns up to `most_turns`, the least air that any orders take from the tank to
+// land this chest by then. It tries every amount of air on every turn, by the rules page's sums.
+pub fn least_draws(chest: Chest, most_turns: Size) -> List<Int?> {
+  too_much = (chest.weight + 2 * chest.seabed) * (10 + chest.seabed) / 10  // spills from any depth
+  never_there = 1_000_000
+  nowhere = List.filled(chest.seabed / 5 + 1, List.filled(too_much + 1, never_there))
+
+  // `drawn[steps][air]` is the least that has been drawn by a chest so deep, with so much air.
+  var drawn = copy nowhere, to_land = never_there, draws: List<Int?> = [none]
+  drawn[chest.seabed / 5][0] = 0
+  for _ in 0..most_turns {
+    var next = copy nowhere
+    for steps in 1..drawn.size {
+      edit costs = drawn[steps]
+      for air in reverse 0..too_much { costs[air] = min(costs[air], costs[air + 1]) }  // venting
+      if costs[0] == never_there { continue }
+
+      for air in 0..=too_much {
+        if air > 0 { costs[air] = min(costs[air], costs[air - 1] + 1) }  // adding
+        half_bars = steps + 2
+        rise = (2 * air - chest.weight * half_bars).ceil_div(10 * half_bars)
+        after = min(steps - rise, drawn.size - 1)
+        if after > 0 { next[after][air] = min(next[after][air], costs[air]) }
+        if after == 0 and rise == 1 { to_land = min(to_land, costs[air]) }
+      }
+    }
+
+    drawn = next
+    draws.push(if to_land < never_there { to_land } else { none })
+  }
+
+  draws
 }
