@@ -37,7 +37,7 @@ None.
 - Par is the length of the wreck's answer. Only where there's a chain may it be possible to beat it.
 - The warning that a chest can't be lifted is never wrong.
 - On a terminal under 80 columns wide, the picture is left out.
-- No two numbered wrecks have the same weights on the same ledges, even in different grounds.
+- No two numbered wrecks have the same chests and chains. Within a ground, no two have the same weights on the same ledges.
 - Numbers in a row never have the same ledges, and their first chests differ by at least 30 kg.
 - On a ground's row, every character but `q` and `?` is typed into the number, and so is a paste. The first one replaces the number, even if it isn't a digit. Backspace before any typing takes off the last digit.
 - Spaces around a wreck's number and zeros before it don't matter. A sign makes it a bad number.

@@ -1,8 +1,7 @@
 // Open water: the grounds, and the wreck that each of their numbers stands for.
 import random { Rng }
-import ./dive { Dive }
 import ./load { Chest, Order }
-import ./physics { Depth, Kilos, Litres, step }
+import ./physics { Depth, Kilos, step }
 import ./pilot
 import ./wrecks { Wreck }
 
@@ -13,15 +12,20 @@ pub type Number = Int where 1 <= it <= last_number
 pub table Ground | title: Str | shallowest: Depth | deepest: Depth | min_par: Size | max_par: Size {
   shallows       | "Shallows" | 10                | 20             | 2             | 4
   deeps          | "Deeps"    | 20                | 40             | 3             | 6
+  tangles        | "Tangles"  | 10                | 40             | 3             | 7
+  tows           | "Tows"     | 10                | 40             | 3             | 8
 }
 
 fn tip(ground: Ground) -> Text {
   match ground {
-    :shallows =>
-      "Weight × bar balances a chest, and a litre more starts it up. Each extra 10 kg of "
-        + "lift gains it another 5 m a turn, if the tank can pay. Stop at 5 m, and vent to land."
+    :shallows => "Weight × bar balances a chest, and a litre more starts it up. Each extra 10 kg "
+      + "of lift gains it 5 m a turn, if the tank can pay. Stop at 5 m, and vent to land."
     :deeps => "Share out the tank before you type. Spend the spare air on hurrying the slowest "
       + "chests. The others need only enough to arrive by par."
+    :tangles => "Work out each chest's own spare lift first. If one would outrun its chain, it "
+      + "tugs the other along, and is slowed by as much. Check both before you let them go."
+    :tows => "The tank can't lift every chest by its own bag. A litre lifts more where it's "
+      + "shallower, so let the upper chest tow, and leave the lower enough air to carry on alone."
   }
 }
 
@@ -32,8 +36,14 @@ const weight_count = 101
 const min_margin = 5
 const max_margin = 40
 
+// A chained chest starts within this many kilograms of its balance.
+const max_drawn_spare = 20
+
 // Few chests suit the longer pars, which would hardly turn up if each par got only one try.
 const tries_per_par = 20
+
+// The counts of chests and of chains that a chained ground's numbers go round.
+const chained_shapes: List<(Size, Size)> = [(3, 1), (2, 1), (4, 2), (3, 1), (2, 1), (4, 1)]
 
 // Proposes wrecks until one suits the ground. The tests find all of them, so this always ends.
 // Rng's `below` and `sample` are among those that stay the same from one release to the next.
@@ -49,12 +59,13 @@ pub fn wreck(ground: Ground, number: Number) -> Wreck uses nothing {
 
 fn propose(ground: Ground, number: Number, par: Size, edit rng: Rng) -> Wreck? {
   chests = draw_chests(ground, number, edit rng)
-  answer = try pilot.raise(chests, chests.map(chest => pilot.least_air(chest, par)))
-  if answer.log.size != par { return none }
+  answer = try pilot.raise(chests, draw_fills(ground, chests, par, edit rng))
+  has_tug = answer.log.any(moves => moves.any(move => move.tug != 0))
+  if answer.log.size != par or (ground is :tangles and not has_tug) { return none }
 
   taken = answer.tank - answer.stored
   var largest = taken + max_margin
-  if too_large_tank(chests, par) is some(limit) { largest = min(largest, limit - 1) }
+  if too_large_tank(ground, chests, par) is some(limit) { largest = min(largest, limit - 1) }
   if largest < taken + min_margin { return none }
 
   Wreck {
@@ -66,9 +77,31 @@ fn propose(ground: Ground, number: Number, par: Size, edit rng: Rng) -> Wreck? {
   }
 }
 
-// The least air with which a dive could beat par. No dive can take just one turn.
-fn too_large_tank(chests: [Chest], par: Size) -> Int? {
-  if par > 2 { chests.sum(chest => pilot.least_air(chest, par - 1)) } else { none }
+// The least air that would spoil a wreck, by letting a dive beat par or do without a tow.
+fn too_large_tank(ground: Ground, chests: [Chest], par: Size) -> Int? {
+  match ground {
+    :shallows | :deeps if par == 2 => none  // No dive can take just one turn.
+    :shallows | :deeps => chests.sum(chest => pilot.least_air(chest, par - 1))
+    :tangles => none
+    :tows => chests.sum(chest => chest.weight * (10 + chest.seabed)).ceil_div(10)
+  }
+}
+
+// The air to try in each bag. In the Tows, the lower chest on a chain is left short.
+fn draw_fills(ground: Ground, chests: [Chest], par: Size, edit rng: Rng) -> List<Order> {
+  var fills = List<Order>()
+  for at, chest in chests {
+    is_lower = at > 0 and chests[at - 1].chain is not none
+    if chest.chain is none and not is_lower {
+      fills.push(pilot.least_air(chest, par))
+    } else {
+      spare = between(1, max_drawn_spare, edit rng)
+      lift = if ground is :tows and is_lower { chest.weight - spare } else { chest.weight + spare }
+      fills.push((lift * (10 + chest.seabed) / 10).round_up(5))
+    }
+  }
+
+  fills
 }
 
 fn draw_chests(ground: Ground, number: Number, edit rng: Rng) -> List<Chest> {
@@ -77,8 +110,18 @@ fn draw_chests(ground: Ground, number: Number, edit rng: Rng) -> List<Chest> {
     chests.push(Chest { weight: draw_weight(ground, number, at, edit rng), seabed })
   }
 
+  if ground is :tangles | :tows {
+    (_, chain_count) = chained_shape(number)
+    uppers: List<Size> = if chain_count == 2 { [0, 2] } else { [rng.below(chests.size - 1)] }
+    for at in uppers {
+      chests[at].chain = chests[at + 1].seabed - chests[at].seabed + step * rng.below(2)
+    }
+  }
+
   chests
 }
+
+fn chained_shape(number: Number) -> (Size, Size) { chained_shapes[number % chained_shapes.size] }
 
 // Numbers in a row never have the same ledges.
 fn draw_ledges(ground: Ground, number: Number, edit rng: Rng) -> List<Depth> {
@@ -91,16 +134,19 @@ fn draw_ledges(ground: Ground, number: Number, edit rng: Rng) -> List<Depth> {
       if number % 4 == 1 { [one] } else { ledges }
     }
     :deeps => rng.sample(ledges, 4 - number % 2).sorted()
+    :tangles | :tows => rng.sample(ledges, chained_shape(number).0).sorted()
   }
 }
 
 // No two numbers have the same chests. The first weight jumps by 39 or 62 kg from each number to
 // the next, and only comes round every 101. The second one's last digit comes round every 10, so
-// the pair never does. Nor does a lone chest, by its ledge (every 3) and its place (every 4).
+// the pair never does. Nor does a lone chest, by its ledge (every 3) and its turn (every 4).
 fn draw_weight(ground: Ground, number: Number, at: Size, edit rng: Rng) -> Kilos {
+  // A Tow shares these with the next number in the Tangles, which has another count of chests.
+  place = number + Int(ground)
   min_weight + match at {
-    0 => (39 * number + 23 * Int(ground)) % weight_count
-    1 => 10 * rng.below(10) + 7 * number % 10
+    0 => 39 * place % weight_count
+    1 => 10 * rng.below(10) + 7 * place % 10
     else => rng.below(weight_count)
   }
 }

@@ -7,6 +7,8 @@ fn limits(ground: Ground) -> Limits {
   match ground {
     :shallows => Limits { chests: (1, 2), ledges: (10, 20), par: (2, 4), chains: (0, 0) }
     :deeps => Limits { chests: (3, 4), ledges: (20, 40), par: (3, 6), chains: (0, 0) }
+    :tangles => Limits { chests: (2, 4), ledges: (10, 40), par: (3, 7), chains: (1, 2) }
+    :tows => Limits { chests: (2, 4), ledges: (10, 40), par: (3, 8), chains: (1, 2) }
   }
 }
 
@@ -34,6 +36,13 @@ fn expect_to_suit(ground: Ground, found: Wreck) {
   }
 
   expect dive.is_cleared() and 5 <= dive.stored <= 40
+  if ground is :tangles {
+    expect dive.log.any(moves => moves.any(move => move.tug > 0))
+  }
+
+  if ground is :tows {
+    expect 10 * found.tank < found.chests.sum(chest => chest.weight * (10 + chest.seabed))
+  }
 }
 
 test "every wreck suits its ground, is cleared by its answer, and is unlike the one before" {
@@ -51,16 +60,17 @@ test "every wreck suits its ground, is cleared by its answer, and is unlike the 
   }
 }
 
-test "no two wrecks have the same weights on the same ledges" {
+test "no two wrecks have the same chests, and within a ground they differ by more than a chain" {
   set_time_limit(120s)
-  var seen = Set<List<(Int, Int)>>()
+  var whole = Set<List<Chest>>(), unchained = Set<(Ground, List<Chest>)>()
   for ground in Ground.all {
     for found in first_wrecks(ground, 999) {
-      seen.add(found.chests.map(chest => (Int(chest.weight), Int(chest.seabed))))
+      whole.add(found.chests)
+      unchained.add((ground, found.chests.map(chest => Chest { ..chest, chain: none })))
     }
   }
 
-  expect seen.size == 999 * Ground.all.size
+  expect whole.size == 3996 and unchained.size == 3996
 }
 
 // Chests with no chain share nothing but the tank, so each can be searched by itself.
@@ -77,15 +87,35 @@ test "where there's no chain, no dive can beat par" {
   }
 }
 
-test "a ground's first 50 wrecks have every count of chests, three pars and 30 weights" {
+test "a ground's first 50 wrecks vary in their chests, chains, pars and weights" {
   ground = each(Ground.all)
   found = first_wrecks(ground, 50)
   (fewest, most) = limits(ground).chests
   for count in fewest..=most { expect found.any(this => this.chests.size == count) }
+  expect found.any(this => chain_count(this) == limits(ground).chains.1)
   expect Set.of(found.map(this => this.par())).size >= 3
   expect Set.of(found.flat_map(this => this.chests.map(chest => chest.weight))).size >= 30
 }
 
 test "each ground has a tip of its own" {
   expect Set.of(Ground.all.map(ground => wreck(ground, 1).tip)).size == Ground.all.size
+}
+
+fn checksum(ground: Ground) -> Int {
+  var sum = 0
+  for found in first_wrecks(ground, 999) {
+    chests = found.chests.map(chest => (chest.weight, chest.seabed, chest.chain else 0))
+    for byte in "{found.tank} {chests} {found.plan}".bytes {
+      sum = (sum * 257 + byte) % 1_000_000_007
+    }
+  }
+
+  sum
+}
+
+// Players know wrecks by their numbers, so neither a machine nor a later edit may change one.
+test "a ground and a number always give the same wreck" {
+  set_time_limit(120s)
+  ground = each(Ground.all)
+  expect checksum(ground) == [491_068_522, 28_355_856, 77_982_928, 859_923_692][Int(ground)]
 }
