@@ -3,6 +3,7 @@ import extra/term_ui as ui
 import extra/tui { Key, Mods, Style }
 import ./app { App }
 import ./attempt { Attempt, Command }
+import ./fields
 import ./gauges
 import ./load { letter }
 import ./log { Line, Tone }
@@ -52,7 +53,7 @@ fn handle_keys(edit app: App) {
   ui.intercept_keys(event => {
     match event {
       :key(key, mods) => app.apply(command_for(key, mods) else return false)
-      :paste(text) => for key in pasted_keys(text).chars { app.apply(typing(key)) }
+      :paste(text) => for key in fields.pasted_keys(text).chars { app.apply(typing(key)) }
       else => return false
     }
 
@@ -66,27 +67,18 @@ fn handle_keys(edit app: App) {
 
 fn command_for(key: Key, mods: Mods) -> Command? {
   if key is :tab and mods is :shift { return :previous_bag }
-  if key is :char('h') and mods is :ctrl { return :backspace }  // as some terminals send it
+  if fields.is_backspace(key, mods) { return :backspace }
   if mods is not :plain { return none }
 
   match key {
     // These are shortcuts, and aren't typed into an order.
     :char('s' | 'r' | 'w' | '?' | 'q') => none
     :char(other) => typing(other)
-    :backspace => :backspace
     :up | :left => :previous_bag
     :down | :right | :tab => :next_bag
     :enter => :confirm
     else => none
   }
-}
-
-// Drops the line ends and tabs around a paste. Its spaces stay, since they may split a number.
-fn pasted_keys(text: Str) -> Text {
-  rest = text.trim_start()
-  inside = rest.trim_end()
-  (before, after) = (text[..text.size - rest.size], rest[inside.size..])
-  " ".repeat(before.count(" ")) + inside + " ".repeat(after.count(" "))
 }
 
 fn typing(key: Char) -> Command {

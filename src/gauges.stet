@@ -6,6 +6,7 @@ import ./attempt { Attempt }
 import ./chain
 import ./dive { Dive }
 import ./entry { Entry }
+import ./fields
 import ./load { letter }
 import ./physics
 import ./styles
@@ -15,12 +16,6 @@ pub const width = 35
 // A good order fits in `order_width`, and a mistyped one may run on to the end of its row.
 const order_width = 5
 const max_order_width = 7
-
-const unseen_mark: Char = '□'
-
-// Unicode has no property for these, which are printable but drawn as nothing: the blank Braille
-// pattern, the stand-in for an embedded object, two blank hieroglyphs and the null notehead.
-const blank_symbols = "\u{2800}\u{fffc}\u{13441}\u{13442}\u{1d159}"
 
 const stored_style = Style { color: :cyan }
 const bagged_style = Style { color: :yellow }
@@ -68,24 +63,11 @@ fn order_field(attempt: Attempt, at: Size) -> Run {
   }
 }
 
-// Only a mistyped order can be too long. Its end is shown, since that's what Backspace takes off.
-// Spaces after an order move it left, but never out of sight.
+// Only a mistyped order can be too long. Spaces after an order move it left, but never out of
+// sight.
 fn fitted(entry: Entry) -> Text {
-  var end = ""
-  for key in entry.text().char_list().last_items(max_order_width + 1) {
-    end.push_char(if can_be_seen(key) { key } else { unseen_mark })
-  }
-
-  shown = unicode.truncate_start(end, max_order_width)
+  shown = fields.visible_end(entry.text(), max_order_width)
   unicode.pad_end(unicode.pad_start(shown, max(order_width - entry.spaces, 0)), order_width + 1)
-}
-
-// A plain space counts, since it's seen as the gap before the next key.
-fn can_be_seen(key: Char) -> Bool {
-  unicode.is_printable(key)
-    and unicode.char_width(key) > 0
-    and not unicode.is_default_ignorable(key)
-    and not blank_symbols.chars.has(key)
 }
 
 fn chain_rows(dive: Dive) {
