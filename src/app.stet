@@ -1,5 +1,6 @@
 // The state of the whole game. This module knows nothing about the terminal.
 import ./attempt { Attempt, Command, Stars }
+import ./chart { Chart, Site }
 import ./replay { FrameNumber }
 import ./wrecks
 
@@ -8,37 +9,41 @@ pub type Screen = chart | dive
 // The ways to leave a dive that the player may be asked about first.
 pub type Exit = restart | quit
 
-// `stars` has the best result at each wreck. `attempt` is at the wreck whose position is `moored`,
-// and is kept while the player looks at the chart. `question` is waiting for a yes or a no.
+// `stars` has the best result at each wreck. `attempt` is at the site `moored`, and is kept while
+// the player looks at the chart. `question` is waiting for a yes or a no.
 pub type App {
   pub readonly screen: Screen = :chart,
   pub is_reading_rules: Bool = false,
-  pub readonly highlighted: Size = 0,
-  pub readonly stars: List<Stars>,
+  pub chart: Chart,
+  pub readonly stars: Map<Site, Stars> = Map(),
   pub readonly attempt: Attempt,
   pub readonly replay_frame: FrameNumber = replay.last_frame,
   pub readonly question: Exit? = none,
   pub readonly has_quit: Bool = false,
-  moored: Size = 0,
+  moored: Site = :named(0),
 }
 
 pub fn App.new() -> App {
-  App { stars: List.filled(wrecks.all.size, 0), attempt: Attempt.new(wrecks.all[0]) }
+  App { chart: Chart.new(), attempt: Attempt.new(wrecks.all[0]) }
 }
 
-pub fn App.highlight(edit self, wreck: Size) {
-  require wreck < wrecks.all.size
+pub fn App.best(self, site: Site) -> Stars { @stars.get(site) else 0 }
 
-  @highlighted = wreck
+pub fn App.total_stars(self) -> Int { @stars.values().sum() }
+
+pub fn App.open_water_stars(self) -> Int {
+  @stars.filter_map((site, stars) => if site is :numbered(_, _) { stars } else { none }).sum()
 }
 
 // Dives on the highlighted wreck, or goes back to the dive there if it isn't over.
 pub fn App.dive(edit self) {
-  if @highlighted != @moored or @attempt.dive.is_over() {
-    @moored = @highlighted
+  site = @chart.site(@chart.highlighted) else return @chart.refuse()
+  if site != @moored or @attempt.dive.is_over() {
+    @moored = site
     @restart()
   }
 
+  @chart.settle()
   @screen = :dive
 }
 
@@ -70,11 +75,11 @@ fn App.leave(edit self, exit: Exit) {
   }
 }
 
-fn App.restart(edit self) { @attempt = Attempt.new(wrecks.all[@moored]) }
+fn App.restart(edit self) { @attempt = Attempt.new(@moored.wreck()) }
 
 // Once a wreck is cleared, the chart suggests the next one.
 pub fn App.show_chart(edit self) {
-  if @attempt.dive.is_cleared() and @moored + 1 < wrecks.all.size { @highlighted = @moored + 1 }
+  if @attempt.dive.is_cleared() { @chart.offer_next() }
   @screen = :chart
 }
 
@@ -82,7 +87,7 @@ pub fn App.apply(edit self, command: Command) {
   turns = @attempt.dive.log.size
   @attempt.apply(command)
   if @attempt.dive.log.size > turns { @replay_frame = 0 }
-  @stars[@moored] = max(@stars[@moored], @attempt.stars())
+  @stars[@moored] = max(@best(@moored), @attempt.stars())
 }
 
 // Keys never wait for a replay.

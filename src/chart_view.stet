@@ -1,13 +1,19 @@
 // The opening screen, where the player chooses a wreck.
 import extra/term_ui as ui
-import extra/tui { Run }
+import extra/tui { Event, Run }
 import ./app { App }
 import ./attempt { Stars, max_stars }
+import ./chart
+import ./dial { Dial }
+import ./fields
+import ./grounds
 import ./styles
 import ./wrecks { Wreck }
 
+const name_width = 22
+
 const columns = [
-  ui.TableColumn { title: "Wreck", width: :fixed(22) },
+  ui.TableColumn { title: "Wreck", width: :fixed(name_width) },
   ui.TableColumn { title: "Chests", width: :fixed(7), align: :right },
   ui.TableColumn { title: "Chains", width: :fixed(7), align: :right },
   ui.TableColumn { title: "Depth", width: :fixed(7), align: :right },
@@ -17,17 +23,39 @@ const columns = [
 ]
 
 pub fn show(edit app: App) {
-  ui.column(height: :fill, gap: 1, padding: (4, 1), () => {
+  ui.label("")
+  ui.column(height: :fill, gap: 1, padding: (4, 0), () => {
     banner()
     ui.text(
       "Raise every chest on one tank of air. Air swells as it rises, so a load that barely lifted "
         + "below can bolt at the surface and spill."
     )
     wreck_list(edit app)
-    ui.label("{app.stars.sum()} of {max_stars * app.stars.size} stars", style: styles.gold)
+    star_totals(app)
+  })
+
+  status(app)
+  ui.intercept_keys(event => {
+    edit dial = app.chart.dial(app.chart.highlighted) else return false
+    turn_dial(edit dial, event)
   })
 
   if ui.is_pressed(:enter, help: "dive") { app.dive() }
+}
+
+// Returns false if the event isn't for the dial.
+fn turn_dial(edit dial: Dial, event: Event) -> Bool {
+  match event {
+    :key(key, mods) if fields.is_backspace(key, mods) => dial.backspace()
+    :key(:char('?' | 'q'), _) => return false  // These are shortcuts.
+    :key(:char(key), :plain) => dial.type_keys("{key}")
+    :key(:left, :plain) => dial.step(-1)
+    :key(:right, :plain) => dial.step(1)
+    :paste(text) => dial.type_keys(fields.pasted_keys(text))
+    else => return false
+  }
+
+  true
 }
 
 fn banner() {
@@ -45,16 +73,35 @@ fn banner() {
 }
 
 fn wreck_list(edit app: App) {
-  app.highlight(
-    ui.table_list("wrecks", columns, wrecks.all.size, app.highlighted, cell: (row, column) => {
-      ui.label(cells(wrecks.all[row], app.stars[row])[column], align: columns[column].align)
-    })
+  app.chart.highlight(
+    ui.table_list(
+      "wrecks",
+      columns,
+      chart.row_count,
+      app.chart.highlighted,
+      cell: (row, column) => {
+        ui.label(cell(app, row, column), align: columns[column].align)
+      },
+    )
   )
 }
 
-fn cells(wreck: Wreck, stars: Stars) -> List<Text> {
+fn cell(app: App, row: Size, column: Size) -> Text {
+  dial = app.chart.dial(row)
+  if column == 0 { return name(dial else return wrecks.all[row].name) }
+
+  site = app.chart.site(row) else return "-"
+  wreck = dial?.wreck else wrecks.all[row]
+  figures(wreck, app.best(site))[column - 1]
+}
+
+fn name(dial: Dial) -> Text {
+  title = "{dial.ground.title} "
+  title + fields.visible_end(dial.text(), name_width - title.size)
+}
+
+fn figures(wreck: Wreck, stars: Stars) -> List<Text> {
   [
-    wreck.name,
     "{wreck.chests.size}",
     "{wreck.chests.count(chest => chest.chain is not none)}",
     "{wreck.depth()} m",
@@ -62,4 +109,22 @@ fn cells(wreck: Wreck, stars: Stars) -> List<Text> {
     "{wreck.par()}",
     styles.star_row(stars),
   ]
+}
+
+fn star_totals(app: App) {
+  open_water = app.open_water_stars()
+  named = "{app.total_stars() - open_water} of {max_stars * wrecks.all.size} stars"
+  ui.label("{named}, and {open_water} in open water", style: styles.gold)
+}
+
+fn status(app: App) {
+  dial = app.chart.dial(app.chart.highlighted)
+    else return ui.label("Up and Down choose a wreck. The last four rows are open water.")
+  if dial.refusal() is some(reason) {
+    ui.label(reason, style: styles.bad)
+  } else {
+    ui.label(
+      "Type a wreck's number, from 1 to {grounds.last_number}, or step it with Left and Right."
+    )
+  }
 }

@@ -33,7 +33,7 @@ fn loss(app: App, exit: Exit) -> Text {
   if app.attempt.has_typed_orders() { parts.push("what you've typed") }
 
   var text = "You would lose {parts.join(" and ")} at {app.attempt.wreck.name}."
-  stars = app.stars.sum()
+  stars = app.total_stars()
   if exit is :quit and stars > 0 {
     text.add(" Your {stars.with_noun("star", "stars")} would go too.")
   }

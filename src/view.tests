@@ -3,6 +3,7 @@
 import random
 import unicode
 import ./dive { Dive }
+import ./grounds { Ground }
 import ./helpers { bar_at, letters, meaning, random_turns, single_spaced }
 import ./load { Order }
 import ./log
@@ -514,7 +515,7 @@ test "r and q don't ask when there's nothing to lose" {
   var restarted = Game.new(), quit = Game.new()
   keys = nothing_to_lose[each(0..nothing_to_lose.size)]
   expect restarted.press("{keys}r").contains("Turn 1, par") and not restarted.is_asking()
-  expect restarted.app.attempt == Game.new_at(restarted.app.highlighted).app.attempt
+  expect restarted.app.attempt == Game.new_at(restarted.app.chart.highlighted).app.attempt
   _ = quit.press(keys + each("q", "wq", "?q"))
   expect quit.session.has_quit()
 }
@@ -534,9 +535,9 @@ test "the mouse can't choose another wreck behind the question" {
   var game = Game.new()
   before = game.press("\r65\rw")
   (click, wheel) = ("\x1b[<0;8;11M\x1b[<0;8;11m", "\x1b[<65;8;11M")
-  expect game.press("q{click}{wheel}n") == before and game.app.highlighted == 0
+  expect game.press("q{click}{wheel}n") == before and game.app.chart.highlighted == 0
   _ = game.press(click)
-  expect game.app.highlighted == 2
+  expect game.app.chart.highlighted == 2
 }
 
 test "q alone ends a new game" {
@@ -626,4 +627,124 @@ test "r and q wait for a yes exactly when a dive is begun and not lost" (seed: u
 
   expect game.session.has_quit() == (shortcut == "q")
   if shortcut == "r" { expect game.app.attempt == Game.new_at(wreck).app.attempt }
+}
+
+const left = "\x1b[D"
+const right = "\x1b[C"
+
+// The keys that go from the top of the list to a ground's row.
+fn to_row(ground: Ground) -> Text { down.repeat(8 + Int(ground)) }
+
+// A ground's row in the list.
+fn row_of(screen: Str, ground: Ground) -> Text {
+  rows = screen.lines().map(line => single_spaced(line))
+  rows.first_where(row => row.starts_with(ground.title)) else panic("no row in {screen}")
+}
+
+// Types each turn's orders for the bags that are in the water, and returns the screen.
+fn Game.play(edit self, turns: [List<Order>]) -> Text {
+  for orders in turns {
+    loads = copy @app.attempt.dive.loads
+    for at, order in orders {
+      if loads[at].depth > 0 { _ = @press("{order}\r") }
+    }
+  }
+
+  @press("")
+}
+
+test "the whole list fits, with the grounds after the eight wrecks, each at its first" {
+  var game = Game.new()
+  lines = game.press("").lines().map(line => single_spaced(line))
+  for at, name in ["The Admiral's Ransom", "Shallows 1", "Deeps 1", "Tangles 1", "Tows 1"] {
+    expect lines[15 + at].starts_with("{name} ") and lines[15 + at].ends_with("☆☆☆")
+  }
+
+  expect lines[8].starts_with("The Rowing Boat")
+  expect lines[21] == "0 of 24 stars, and 0 in open water"
+  expect game.press(to_row(:tows)).contains("from 1 to 999, or step it with Left and Right.")
+}
+
+test "a typed number gives the wreck that its row showed, whatever was played before" {
+  var game = Game.new(), other = Game.new()
+  row = row_of(game.press("{to_row(:deeps)}412"), :deeps)
+  screen = game.press("\r")
+  wreck = game.app.attempt.wreck
+  expect single_spaced(screen).starts_with("Deeps 412 Turn 1, par {wreck.par()}")
+  expect screen.contains("tank {wreck.tank} L") and screen.contains("Share out the tank")
+  expect row == "Deeps 412 {wreck.chests.size} 0 {wreck.depth()} m {wreck.tank} L {wreck.par()} ☆☆☆"
+
+  _ = other.press("{to_row(:tows)}7\r")
+  expect other.play(grounds.wreck(:tows, 7).plan).contains("★★★")
+  expect other.press("w{up}{up}411{right}\r") == screen
+}
+
+test "Left and Right stop at 1 and 999" {
+  var game = Game.new()
+  expect row_of(game.press(to_row(:shallows) + left), :shallows).starts_with("Shallows 1 ")
+  expect row_of(game.press("999{right}"), :shallows).starts_with("Shallows 999 ")
+  expect row_of(game.press(left), :shallows).starts_with("Shallows 998 ")
+}
+
+test "1000 is refused and stays, and Backspace makes it 100" {
+  var game = Game.new()
+  refused = game.press("{to_row(:shallows)}1000\r")
+  expect row_of(refused, :shallows) == "Shallows 1000 - - - - - -"
+  expect refused.contains("The wrecks are numbered 1 to 999.")
+  expect not game.press(each("\x7f", "\x08")).contains("numbered 1 to 999")
+  expect game.press("\r").starts_with("Shallows 100 ")
+}
+
+test "a bad number is refused, and leaving its row brings back the one from before" {
+  (keys, shown) = each(
+    (Text("0"), "0"),
+    (Text("4.5"), "4.5"),
+    (Text("4w5"), "4w5"),
+    (Text("\x7f"), "-"),
+    (pasted("4q\u{200b}\n"), "4q□"),
+    (pasted("123456789012345"), "…456789012345"),
+  )
+  var game = Game.new()
+  before = game.press(to_row(:shallows))
+  refused = game.press("{keys}\r")
+  expect row_of(refused, :shallows).starts_with("Shallows {shown} - ")
+  expect refused.lines()[22].contains("1 to 999.")
+  expect game.press(down + up) == before
+}
+
+test "leaving a row or diving keeps a good number, and the next digit replaces it" {
+  var game = Game.new()
+  away = each(Text("{down}{up}"), Text("\rw"))
+  expect row_of(game.press("{to_row(:deeps)}41{away}"), :deeps).starts_with("Deeps 41 ")
+  expect row_of(game.press("0"), :deeps).starts_with("Deeps 0 ")
+  expect row_of(game.press(up), :deeps).starts_with("Deeps 41 ")
+}
+
+test "the rules and q still work on a ground's row, and keys do nothing on a named wreck's" {
+  var game = Game.new()
+  top = game.press("")
+  expect game.press("5{right}\x7f") == top
+  typing = game.press("{to_row(:tows)}4")
+  expect game.press("?").contains("How to lift gold") and game.press("?") == typing
+  _ = game.press("q")
+  expect game.session.has_quit()
+}
+
+test "each numbered wreck keeps its own stars, apart from the 24, and q counts both" {
+  var game = Game.new()
+  _ = game.press("\r65\r-15\rw{down.repeat(7)}5\rss")
+  expect game.play(grounds.wreck(:shallows, 5).plan).contains("★★☆  All the gold")
+  list = game.press("w")
+  expect list.contains("3 of 24 stars, and 2 in open water")
+  expect row_of(list, :shallows).starts_with("Shallows 6 ")
+    and row_of(list, :shallows).ends_with("☆☆☆")
+  expect row_of(game.press(left), :shallows).ends_with("★★☆")
+  expect row_of(game.press("{down}5"), :deeps).ends_with("☆☆☆")
+  expect single_spaced(game.press("\r1q")).contains("Your 5 stars")
+}
+
+test "the list stays on the last of the eight wrecks once it's cleared" {
+  var game = Game.new_at(7)
+  _ = game.play(wrecks.all[7].plan)
+  expect game.press("w\r").starts_with("The Admiral's Ransom")
 }
