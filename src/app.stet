@@ -7,7 +7,7 @@ import ./wrecks
 pub type Screen = chart | dive
 
 // The ways to leave a dive that the player may be asked about first.
-pub type Exit = restart | quit
+pub type Exit = restart | quit | move_to(Site)
 
 // `stars` has the best result at each wreck. `attempt` is at the site `moored`, and is kept while
 // the player looks at the chart. `question` is waiting for a yes or a no.
@@ -37,12 +37,16 @@ pub fn App.open_water_stars(self) -> Int {
 
 // Dives on the highlighted wreck, or goes back to the dive there if it isn't over.
 pub fn App.dive(edit self) {
-  site = @chart.site(@chart.highlighted) else return @chart.refuse()
-  if site != @moored or @attempt.dive.is_over() {
-    @moored = site
-    @restart()
+  // A dive that there's something to lose in is kept, whichever wreck is chosen.
+  claim if (old @attempt).has_something_to_lose() {
+    identical(@attempt, old @attempt) and @moored == old @moored
   }
 
+  site = @chart.site(@chart.highlighted) else return @chart.refuse()
+  if site != @moored or @attempt.dive.is_over() { @request(:move_to(site)) } else { @show_dive() }
+}
+
+fn App.show_dive(edit self) {
   @chart.settle()
   @screen = :dive
 }
@@ -72,6 +76,11 @@ fn App.leave(edit self, exit: Exit) {
   match exit {
     :restart => @restart()
     :quit => @has_quit = true
+    :move_to(site) => {
+      @moored = site
+      @restart()
+      @show_dive()
+    }
   }
 }
 
@@ -100,8 +109,10 @@ pub fn App.advance_replay(edit self) {
 }
 
 spec fn App.has_left_by(self, exit: Exit) -> Bool {
+  is_fresh = @attempt.dive.log.is_empty() and @attempt.dive.stored == @attempt.dive.tank
   match exit {
-    :restart => @attempt.dive.log.is_empty() and @attempt.dive.stored == @attempt.dive.tank
+    :restart => is_fresh
     :quit => @has_quit
+    :move_to(site) => is_fresh and @moored == site and @screen is :dive
   }
 }

@@ -4,8 +4,9 @@ import ./app { App, Exit }
 import ./styles
 
 table title(exit: Exit) -> Str {
-  :restart => "Restart this dive?"
-  :quit    => "Quit the game?"
+  :restart    => "Restart this dive?"
+  :quit       => "Quit the game?"
+  :move_to(_) => "Leave this dive for another wreck?"
 }
 
 // Takes the next key or paste as the answer. Call this before anything else that takes keys.

@@ -393,9 +393,9 @@ test "a slow dive earns less, and a worse dive doesn't take a star away" {
   expect game.press("w").contains("2 of 24 stars")
 }
 
-test "a dive waits while the chart is open, unless another wreck is chosen" {
+test "a dive waits while the chart is open, unless another wreck is chosen with a yes" {
   expect screen_after("65\rw\r").contains("Turn 2, par 2")
-  expect screen_after("65\rw{down}\r").contains("Turn 1, par 3")
+  expect screen_after("65\rw{down}\ry").contains("Turn 1, par 3")
   expect screen_after("65\rry").contains("tank 100 L")
 }
 
@@ -523,6 +523,7 @@ test "r and q don't ask when there's nothing to lose" {
 test "the question says what would be lost" {
   (keys, loss) = each(
     ("6r", "You would lose what you've typed at The Rowing Boat. Press y"),
+    ("65\r-w{down}\r", "You would lose 1 turn and what you've typed at The Rowing Boat. Press y"),
     ("65\rq", "You would lose 1 turn at The Rowing Boat. Press y"),
     ("65\r-15\rw\r\r\r\r\r4r", "2 turns and what you've typed at The Herring Smack. Press y"),
     ("65\r-15\rw\r\r\rw{up}q", "1 turn at The Herring Smack. Your 3 stars would go too. Press y"),
@@ -560,7 +561,8 @@ fn all_keys() -> List<Text> {
 }
 
 test "no one key loses a dive, on any screen" {
-  before = "\r65\r-15" + each("", "w", "?")
+  set_time_limit(120s)
+  before = "\r65\r-15" + each("", "w", "?", "w{down}")
   for key in all_keys() {
     if key == "\x03" { continue }  // Ctrl-C
     var game = Game.new()
@@ -578,6 +580,7 @@ test "every key but y means no, and does nothing else" {
     ("\r65\rs-15", "q"),
     ("\r65\rw{down}", "q"),
     ("\r6?", "q"),
+    ("\r65\rw{to_row(:deeps)}41", "\r"),
   )
   var game = Game.new()
   screen = game.press(before)
@@ -590,7 +593,7 @@ test "every key but y means no, and does nothing else" {
   }
 }
 
-test "r and q wait for a yes exactly when a dive is begun and not lost" (seed: u64) {
+test "r, q and another wreck wait for a yes exactly when a dive is begun and not lost" (seed: u64) {
   wreck = each(0..wrecks.all.size)
   var rng = random.new(seed +% u64(wreck)), game = Game.new_at(wreck), screen = game.press("")
 
@@ -615,7 +618,15 @@ test "r and q wait for a yes exactly when a dive is begun and not lost" (seed: u
   typed = ["", " ", "0", "-", "x", "7\t"][rng.below(6)]
   is_at_stake = not has_ended and not (turns.is_empty() and typed.is_blank())
 
-  (away, shortcut) = [("", "r"), ("", "q"), ("w", "q"), ("?", "q"), ("w?", "q")][rng.below(5)]
+  ways: List<(Text, Text)> = [
+    ("", "r"),
+    ("", "q"),
+    ("w", "q"),
+    ("?", "q"),
+    ("w?", "q"),
+    ("w{to_row(:deeps)}", "\r"),
+  ]
+  (away, shortcut) = ways[rng.below(ways.size)]
   _ = game.press("{typed}{away}")
   before = copy game.app.attempt
   _ = game.press(shortcut)
@@ -627,6 +638,10 @@ test "r and q wait for a yes exactly when a dive is begun and not lost" (seed: u
 
   expect game.session.has_quit() == (shortcut == "q")
   if shortcut == "r" { expect game.app.attempt == Game.new_at(wreck).app.attempt }
+  if shortcut == "\r" {
+    expect game.press("").contains("Turn 1, par")
+      and game.app.attempt.wreck.name != wrecks.all[wreck].name
+  }
 }
 
 const left = "\x1b[D"
@@ -747,4 +762,14 @@ test "the list stays on the last of the eight wrecks once it's cleared" {
   var game = Game.new_at(7)
   _ = game.play(wrecks.all[7].plan)
   expect game.press("w\r").starts_with("The Admiral's Ransom")
+}
+
+test "another number or wreck asks first, and the same one goes back to the dive" {
+  var game = Game.new()
+  dive = game.press("{to_row(:shallows)}\r\r")
+  expect dive.contains("Turn 2, par")
+  expect game.press("w65\r").contains("You would lose 1 turn at Shallows 1.")
+  expect game.press("n\x7f\x7f1\r") == dive
+  _ = game.press("w{up}\r")
+  expect game.is_asking() and game.press("y") == screen_after("w{down.repeat(7)}\r")
 }
