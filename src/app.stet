@@ -62,7 +62,7 @@ pub fn App.request(edit self, exit: Exit) {
   if @attempt.has_something_to_lose() { @question = exit } else { @leave(exit) }
 }
 
-pub fn App.answer(edit self, is_yes: Bool) {
+pub fn App.reply(edit self, is_yes: Bool) {
   require @question is not none
 
   // Saying no changes nothing, and saying yes does what was asked.

@@ -9,12 +9,12 @@ table title(exit: Exit) -> Str {
   :move_to(_) => "Leave this dive for another wreck?"
 }
 
-// Takes the next key or paste as the answer. Call this before anything else that takes keys.
-pub fn take_answer(edit app: App) {
+// Takes the next key or paste as the reply. Call this before anything else that takes keys.
+pub fn take_reply(edit app: App) {
   ui.intercept_keys(event => {
     if app.question is none or event is :key(:char('c'), :ctrl) { return false }
 
-    app.answer(event is :key(:char('y'), :plain))
+    app.reply(event is :key(:char('y'), :plain))
     true
   })
 }

@@ -9,7 +9,7 @@ import ./rules_view
 // This runs again after every key or timer, so change the state only inside a handler, such as
 // `if ui.is_pressed(…)` or `if ui.every(…)`.
 pub fn show(edit app: App) {
-  question_view.take_answer(edit app)
+  question_view.take_reply(edit app)
   if app.is_reading_rules {
     rules_view.show(edit app)
   } else {
