@@ -4,10 +4,12 @@ import ./chart { Chart, Site }
 import ./replay { FrameNumber }
 import ./wrecks
 
-pub type Screen = chart | dive
+pub type Screen = chart | dive | answer
 
 // The ways to leave a dive that the player may be asked about first.
 pub type Exit = restart | quit | move_to(Site)
+
+pub type Question = leave(Exit) | see_answer
 
 // `stars` has the best result at each wreck. `attempt` is at the site `moored`, and is kept while
 // the player looks at the chart. `question` is waiting for a yes or a no.
@@ -18,8 +20,9 @@ pub type App {
   pub readonly stars: Map<Site, Stars> = Map(),
   pub readonly attempt: Attempt,
   pub readonly replay_frame: FrameNumber = replay.last_frame,
-  pub readonly question: Exit? = none,
+  pub readonly question: Question? = none,
   pub readonly has_quit: Bool = false,
+  answers_seen: Set<Site> = Set(),
   moored: Site = :named(0),
 }
 
@@ -54,12 +57,12 @@ fn App.show_dive(edit self) {
 pub fn App.request(edit self, exit: Exit) {
   // If there's something to lose, this only asks.
   claim if (old @attempt).has_something_to_lose() {
-    identical(self, App { ..old self, question: exit })
+    identical(self, App { ..old self, question: :leave(exit) })
   } else {
     @question == old @question and @has_left_by(exit)
   }
 
-  if @attempt.has_something_to_lose() { @question = exit } else { @leave(exit) }
+  if @attempt.has_something_to_lose() { @question = :leave(exit) } else { @leave(exit) }
 }
 
 pub fn App.reply(edit self, is_yes: Bool) {
@@ -67,9 +70,16 @@ pub fn App.reply(edit self, is_yes: Bool) {
 
   // Saying no changes nothing, and saying yes does what was asked.
   claim if not is_yes { identical(self, App { ..old self, question: none }) }
-  claim if is_yes and old @question is some(exit) { @question is none and @has_left_by(exit) }
+  claim if is_yes and old @question is some(:leave(exit)) {
+    @question is none and @has_left_by(exit)
+  }
 
-  if @question.take() is some(exit) and is_yes { @leave(exit) }
+  if @question.take() is some(question) and is_yes {
+    match question {
+      :leave(exit) => @leave(exit)
+      :see_answer => @show_answer()
+    }
+  }
 }
 
 fn App.leave(edit self, exit: Exit) {
@@ -84,7 +94,22 @@ fn App.leave(edit self, exit: Exit) {
   }
 }
 
-fn App.restart(edit self) { @attempt = Attempt.new(@moored.wreck()) }
+fn App.restart(edit self) {
+  @attempt = Attempt.new(@moored.wreck(), @answers_seen.has(@moored))
+}
+
+// The first look at an answer costs stars, so it's asked about.
+pub fn App.request_answer(edit self) {
+  if @answers_seen.has(@moored) { @show_answer() } else { @question = :see_answer }
+}
+
+fn App.show_answer(edit self) {
+  @answers_seen.add(@moored)
+  @attempt.learn_answer()
+  @screen = :answer
+}
+
+pub fn App.close_answer(edit self) { @screen = :dive }
 
 // Once a wreck is cleared, the chart suggests the next one.
 pub fn App.show_chart(edit self) {

@@ -17,6 +17,7 @@ pub type Attempt {
   pub readonly notice: Text = "",
   pub readonly is_slate_out: Bool = false,
   has_used_slate: Bool = false,
+  pub readonly knows_answer: Bool,
 }
 
 pub type Command =
@@ -31,13 +32,21 @@ pub type Command =
   | confirm  // goes on to the next bag, or takes the turn after the last one
   | toggle_slate
 
-pub fn Attempt.new(wreck: Wreck) -> Attempt {
-  Attempt { wreck, dive: wreck.start_dive(), entries: List.filled(wreck.chests.size, Entry {}) }
+pub fn Attempt.new(wreck: Wreck, knows_answer: Bool = false) -> Attempt {
+  entries = List.filled(wreck.chests.size, Entry {})
+  Attempt { wreck, dive: wreck.start_dive(), entries, knows_answer }
 }
 
-// One star for clearing the wreck, one for doing it within par, and one for doing it in your head.
+// A dive that's over keeps the stars that it won.
+pub fn Attempt.learn_answer(edit self) {
+  if not @dive.is_over() { @knows_answer = true }
+}
+
+// One star for clearing the wreck. Unless its answer was known, there's another for doing it within
+// par, and another for doing it in your head.
 pub fn Attempt.stars(self) -> Stars {
   if not @dive.is_cleared() { return 0 }
+  if @knows_answer { return 1 }
   1 + [@dive.log.size <= @wreck.par(), not @has_used_slate].count(is_earned => is_earned)
 }
 

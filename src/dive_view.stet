@@ -23,7 +23,7 @@ table tone_style(tone: Tone) -> Style {
 
 pub fn show(edit app: App) {
   show_attempt(app.attempt, app.replay_frame)
-  handle_keys(edit app)
+  if app.screen is :dive { handle_keys(edit app) }
   if app.is_replaying() and ui.every("replay", frame_time) { app.advance_replay() }
 }
 
@@ -61,6 +61,7 @@ fn handle_keys(edit app: App) {
   })
 
   if ui.is_pressed(:char('s'), help: "slate") { app.apply(:toggle_slate) }
+  if ui.is_pressed(:char('a'), help: "answer") { app.request_answer() }
   if ui.is_pressed(:char('r'), help: "restart") { app.request(:restart) }
   if ui.is_pressed(:char('w'), help: "wrecks") or ui.is_pressed(:escape) { app.show_chart() }
 }
@@ -72,7 +73,7 @@ fn command_for(key: Key, mods: Mods) -> Command? {
 
   match key {
     // These are shortcuts, and aren't typed into an order.
-    :char('s' | 'r' | 'w' | '?' | 'q') => none
+    :char('s' | 'a' | 'r' | 'w' | '?' | 'q') => none
     :char(other) => typing(other)
     :up | :left => :previous_bag
     :down | :right | :tab => :next_bag
@@ -123,7 +124,7 @@ fn slate(attempt: Attempt) {
   })
 }
 
-fn show_lines(lines: [Line]) {
+pub fn show_lines(lines: [Line]) {
   for line in lines { ui.text(line.text, style: tone_style(line.tone)) }
 }
 

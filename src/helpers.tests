@@ -89,3 +89,12 @@ pub fn least_draws(chest: Chest, most_turns: Size) -> List<Int?> {
 
   draws
 }
+
+// The orders in the rows of a log, as they're written. A bag's row has its letter and then a
+// number.
+pub fn orders_in(rows: [Text]) -> List<Text> {
+  rows.filter_map(row => {
+    [bag, order, ..] = row.words().list() else return none
+    if letters.has(bag) and order.to_int() is not none { Text(order) } else { none }
+  })
+}

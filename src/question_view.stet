@@ -1,12 +1,13 @@
-// The question that's asked before a dive is thrown away.
+// The question that's asked before a dive is thrown away, or an answer is first shown.
 import extra/term_ui as ui
-import ./app { App, Exit }
+import ./app { App, Exit, Question }
 import ./styles
 
-table title(exit: Exit) -> Str {
-  :restart    => "Restart this dive?"
-  :quit       => "Quit the game?"
-  :move_to(_) => "Leave this dive for another wreck?"
+table title(question: Question) -> Str {
+  :leave(:restart)    => "Restart this dive?"
+  :leave(:quit)       => "Quit the game?"
+  :leave(:move_to(_)) => "Leave this dive for another wreck?"
+  :see_answer         => "Show the answer?"
 }
 
 // Takes the next key or paste as the reply. Call this before anything else that takes keys.
@@ -20,11 +21,19 @@ pub fn take_reply(edit app: App) {
 }
 
 // This is drawn over the screen, so that what's behind it keeps its scroll position.
-pub fn show(app: App, exit: Exit) {
-  ui.dialog("question", title(exit), gap: 1, children: () => {
-    ui.text(loss(app, exit), style: styles.bad)
+pub fn show(app: App, question: Question) {
+  ui.dialog("question", title(question), gap: 1, children: () => {
+    ui.text(cost(app, question), style: styles.bad)
     ui.text("Press y for yes, or any other key for no.")
   })
+}
+
+fn cost(app: App, question: Question) -> Text {
+  match question {
+    :leave(exit) => loss(app, exit)
+    :see_answer => "From now until you quit, clearing {app.attempt.wreck.name} would earn one star "
+      + "at most. Stars that you've already won stay."
+  }
 }
 
 fn loss(app: App, exit: Exit) -> Text {

@@ -1,5 +1,6 @@
 // Chooses the screen to show, and handles the keys that work on all of them.
 import extra/term_ui as ui
+import ./answer_view
 import ./app { App }
 import ./chart_view
 import ./dive_view
@@ -16,6 +17,10 @@ pub fn show(edit app: App) {
     match app.screen {
       :chart => chart_view.show(edit app)
       :dive => dive_view.show(edit app)
+      :answer => {
+        dive_view.show(edit app)
+        answer_view.show(edit app)
+      }
     }
 
     if ui.is_pressed(:char('?'), help: "rules") { app.is_reading_rules = true }
@@ -23,6 +28,6 @@ pub fn show(edit app: App) {
 
   if ui.is_pressed(:char('q'), help: "quit") { app.request(:quit) }
   ui.key_help()
-  if app.question is some(exit) { question_view.show(app, exit) }
+  if app.question is some(question) { question_view.show(app, question) }
   if app.has_quit { ui.quit() }
 }

@@ -4,7 +4,7 @@ import random
 import unicode
 import ./dive { Dive }
 import ./grounds { Ground }
-import ./helpers { bar_at, letters, meaning, random_turns, single_spaced }
+import ./helpers { bar_at, letters, meaning, orders_in, random_turns, single_spaced }
 import ./load { Order }
 import ./log
 import ./wrecks
@@ -365,7 +365,7 @@ test "a narrow terminal keeps the numbers, and leaves out the picture" {
 test "a screen of any size can be drawn" (columns: u8, rows: u8) {
   var game = Game.new((Int(columns), Int(rows)))
   _ = game.press("")
-  for keys in ["\r65\r", "s", "?", "q"] { _ = game.press(keys) }
+  for keys in ["\r65\r", "s", "a", "y", "?", "q"] { _ = game.press(keys) }
 }
 
 test "every wreck can be cleared from the keyboard, for all the stars" {
@@ -452,7 +452,7 @@ test "no keys or clicks upset the game" (choices: List<u8>) {
     if choice < 128 {
       game.session.send_event(events[choice % events.size])
     } else {
-      game.session.send_keys(["1", "5", "90", "-", " ", "\r", "\t", "\x7f"][choice % 8])
+      game.session.send_keys(["1", "5", "90", "-", " ", "\r", "\t", "\x7f", "y"][choice % 9])
     }
 
     expect game.press("").contains("quit") or game.is_asking()
@@ -562,7 +562,7 @@ fn all_keys() -> List<Text> {
 
 test "no one key loses a dive, on any screen" {
   set_time_limit(120s)
-  before = "\r65\r-15" + each("", "w", "?", "w{down}")
+  before = "\r65\r-15" + each("", "w", "?", "w{down}", "ay")
   for key in all_keys() {
     if key == "\x03" { continue }  // Ctrl-C
     var game = Game.new()
@@ -574,12 +574,16 @@ test "no one key loses a dive, on any screen" {
 }
 
 test "every key but y means no, and does nothing else" {
+  set_time_limit(120s)
+
   // The first has a refusal on the screen, and its log is scrolled back.
   (before, shortcut) = each(
     ("\r\r\r\r\r\r\r500\r\x1b[5~", "r"),
     ("\r65\rs-15", "q"),
     ("\r65\rw{down}", "q"),
     ("\r6?", "q"),
+    ("\r\r\r\r\r\r\r500\r\x1b[5~", "a"),
+    ("\r6ay", "q"),
     ("\r65\rw{to_row(:deeps)}41", "\r"),
   )
   var game = Game.new()
@@ -772,4 +776,126 @@ test "another number or wreck asks first, and the same one goes back to the dive
   expect game.press("n\x7f\x7f1\r") == dive
   _ = game.press("w{up}\r")
   expect game.is_asking() and game.press("y") == screen_after("w{down.repeat(7)}\r")
+}
+
+const escape = "\x1b"
+const page_up = "\x1b[5~"
+
+fn Game.is_at_answer(edit self) -> Bool { @press("").contains("This is not your dive.") }
+
+// Scrolls through the answer that's on the screen, and returns its rows.
+fn Game.read_answer(edit self) -> List<Text> {
+  var rows = @press("").lines()[1..22].map(row => single_spaced(row.replace("┃", "")))
+  while not rows.any(row => row.starts_with("That clears the wreck")) {
+    rows.push(single_spaced(@press(down).lines()[21].replace("┃", "")))
+  }
+
+  rows.filter(row => not row.is_empty())
+}
+
+fn Game.type_answer(edit self, rows: [Text]) -> Text {
+  @press(orders_in(rows).map(order => "{order}\r").join(""))
+}
+
+fn expect_answer_to_earn_one_star(ground: Ground, number: Int) -> Game {
+  var game = Game.new()
+  expect game.press("{to_row(ground)}{number}\ray")
+    .contains("The answer to {ground.title} {number}.")
+  rows = game.read_answer()
+  _ = game.press(escape)
+  expect game.type_answer(rows).contains("★☆☆  All the gold")
+
+  dive = game.app.attempt.dive
+  expect dive.log.size == game.app.attempt.wreck.par() and 5 <= dive.stored <= 40
+  var logged = List<Text>()
+  for at, moves in dive.log {
+    logged.append(log.lines("Turn {at + 1}", moves).map(line => line.text))
+  }
+
+  expect rows[1..rows.size - 1].join(" ") == single_spaced(logged.join(" "))
+  game
+}
+
+test "the answer on the screen clears a wreck in par, with the same sums" (number: grounds.Number) {
+  _ = expect_answer_to_earn_one_star(each(Ground.all), number)
+}
+
+test "after the answer to Tows 999 is typed, the row stays at 999 with one star" {
+  var game = expect_answer_to_earn_one_star(:tows, 999)
+  row = row_of(game.press("w"), :tows)
+  expect row.starts_with("Tows 999 ") and row.ends_with("★☆☆")
+}
+
+test "an answer that was learned in another game costs nothing" {
+  var first = Game.new(), second = Game.new()
+  _ = first.press("{to_row(:tangles)}30\ray")
+  _ = second.press("{to_row(:tangles)}30\r")
+  expect second.type_answer(first.read_answer()).contains("★★★  All the gold")
+
+  list = second.press("w")
+  expect row_of(list, :tangles).starts_with("Tangles 31 ")
+    and row_of(list, :tangles).ends_with("☆☆☆")
+  expect list.contains("0 of 24 stars, and 3 in open water")
+  row = row_of(second.press(left), :tangles)
+  expect row.starts_with("Tangles 30 ") and row.ends_with("★★★")
+}
+
+test "a says its cost, no costs nothing, and yes leaves the stars that were won" {
+  var game = Game.new()
+  inside_box = game.press("\r65\r-15a").lines().filter_map(line => line.split_text("│").get(1))
+  expect single_spaced(inside_box.join(" "))
+    .contains("until you quit, clearing The Rowing Boat would earn one star at most.")
+  won = game.press("n\r")
+  expect won.contains("★★★  All the gold")
+
+  _ = game.press("ay")
+  expect game.is_at_answer() and game.press(escape) == won
+  expect game.press("r65\r-15\r").contains("★☆☆  All the gold")
+  expect single_spaced(game.press("w")).contains("The Rowing Boat 1 0 10 m 100 L 2 ★★★")
+}
+
+test "the answer takes no orders, is only asked about once, and costs the dive that's under way" {
+  var game = Game.new()
+  before = game.press("\r65\r-15")
+  answer = game.press("ay")
+  expect answer.contains("Turn 2  order") and answer.contains("in 2 turns")
+  expect game.press("7\r") == answer and game.press(escape) == before
+  expect game.press("a") == answer and game.press(escape) == before
+  expect game.press("\r").contains("★☆☆  All the gold")
+}
+
+test "no key or wheel at the answer touches the dive, its refusal or its log's scroll position" {
+  var game = Game.new()
+  before = game.press(each("\r\r\r\r\r\r\r500\r{page_up}", "{to_row(:tows)}2\r\r\r\r\r7\ts"))
+  attempt = copy game.app.attempt
+  _ = game.press("ay")
+  for key in all_keys() + ["\x1b[<64;8;18M", "\x1b[<65;8;18M", "\x1b[<65;8;18M"] {
+    // Ctrl-C quits, and Ctrl-Z suspends, which a Session doesn't come back from.
+    if not ["\x03", "\x1a", "q", "?", escape].has(key) { _ = game.press(key) }
+  }
+
+  expect game.is_at_answer() and game.press(escape) == before
+  expect game.app.attempt.dive == attempt.dive and game.app.attempt.entries == attempt.entries
+}
+
+test "an answer costs its own wreck's stars after a visit elsewhere, and no other wreck's" {
+  var game = Game.new()
+  _ = game.press("{to_row(:shallows)}7\ray")
+  _ = game.press(escape)
+  for (keys, wreck, stars) in [
+    (Text("w8\r"), grounds.wreck(:shallows, 8), "★★★"),
+    ("w{down}7\r", grounds.wreck(:deeps, 7), "★★★"),
+    ("w{up}{up}\r", wrecks.all[7], "★★★"),
+    ("w{down}7\r", grounds.wreck(:shallows, 7), "★☆☆"),
+  ] {
+    _ = game.press(keys)
+    expect game.play(wreck.plan).contains("{stars}  All the gold")
+  }
+}
+
+test "the rules and q work at the answer" {
+  var game = Game.new()
+  answer = game.press("\r6ay")
+  expect game.press("?").contains("How to lift gold") and game.press(escape) == answer
+  expect game.press("q").contains("Quit the game?") and game.press(escape) == answer
 }
