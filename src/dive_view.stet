@@ -3,6 +3,7 @@ import extra/term_ui as ui
 import extra/tui { Key, Mods, Style }
 import ./app { App }
 import ./attempt { Attempt, Command }
+import ./dive { Dive }
 import ./fields
 import ./gauges
 import ./load { letter }
@@ -137,14 +138,16 @@ fn status(attempt: Attempt) {
       "{styles.star_row(attempt.stars())}  All the gold is aboard! Press w to choose a wreck.",
       style: styles.good,
     )
-  } else if dive.is_over() {
-    ui.label(
-      "Some of the gold is lost. The log shows why. Press r to dive again.",
-      style: styles.bad,
-    )
-  } else if dive.stranded() is some(at) {
-    ui.label("The tank can no longer lift {letter(at)}. Press r to dive again.", style: styles.bad)
+  } else if why_lost(dive) is some(reason) {
+    ui.label("{reason} Press r to retry, a for the answer.", style: styles.bad)
   } else {
     ui.label("Type litres to add, or -litres to vent. Enter on the last bag takes the turn.")
   }
+}
+
+// For a dive that isn't cleared.
+fn why_lost(dive: Dive) -> Text? {
+  if dive.is_over() { return "Some of the gold is lost. The log shows why." }
+  if dive.stranded() is some(at) { return "The tank can no longer lift {letter(at)}." }
+  if dive.has_spilled() { "A chest spilled. You can raise the rest." } else { none }
 }

@@ -619,6 +619,9 @@ test "r, q and another wreck wait for a yes exactly when a dive is begun and not
   // What's at stake is read from the screen, as the player would.
   has_ended =
     ["All the gold is aboard", "spilled", "can no longer lift"].any(words => screen.contains(words))
+  is_lost = has_ended and not screen.contains("All the gold is aboard")
+  expect screen.contains("a for the answer.") == is_lost
+
   typed = ["", " ", "0", "-", "x", "7\t"][rng.below(6)]
   is_at_stake = not has_ended and not (turns.is_empty() and typed.is_blank())
 
@@ -898,4 +901,15 @@ test "the rules and q work at the answer" {
   answer = game.press("\r6ay")
   expect game.press("?").contains("How to lift gold") and game.press(escape) == answer
   expect game.press("q").contains("Quit the game?") and game.press(escape) == answer
+}
+
+test "a is mentioned however a dive is lost, and then shows the answer" {
+  var game = Game.new()
+  (keys, reason) = each(
+    (Text("\r65\r\r"), "Some of the gold is lost. The log shows why."),
+    ("\r50\r-50\r", "The tank can no longer lift A."),
+    ("{down}\r70\r\r", "A chest spilled. You can raise the rest."),
+  )
+  expect game.press(keys).lines()[22] == "{reason} Press r to retry, a for the answer."
+  expect game.press("ay").contains("That clears the wreck")
 }
