@@ -13,8 +13,8 @@ const topics = [
   },
   Topic {
     title: "Moving",
-    body: "Your orders are carried out, and then each chest rises 5 m for every 10 kg spare, or "
-      + "part of 10. It sinks 5 m for every full 10 kg that it's short.",
+    body: "After your orders, a chest rises 5 m for every 10 kg spare, or part of 10. It sinks 5 m "
+      + "for every full 10 kg that it's short.",
   },
   Topic {
     title: "Landing",
@@ -32,16 +32,22 @@ const topics = [
     title: "Air",
     body: "Vented air is gone for good, and so is a bag's air at the surface.",
   },
-  Topic {
-    title: "Stars",
-    body: "One for all the gold, one for par, and one for not using the slate.",
-  },
+  Topic { title: "Stars", body: "One for all the gold, one for par, one for not using the slate." },
   Topic {
     title: "Keys",
     body: "Type litres to add, or - and litres to vent. Arrows choose a bag. Enter goes to the "
-      + "next bag, and takes the turn after the last. Page Up and Page Down scroll the log. "
-      + "s shows the slate, once every order can be read, or puts it away. "
-      + "If r (restart) or q (quit) would lose a dive, the game asks first, and y means yes.",
+      + "next, or takes the turn after the last. Page Up and Down scroll the log. s shows or hides "
+      + "the slate. If r, q or another wreck would lose a dive, the game asks, and y means yes.",
+  },
+  Topic {
+    title: "Grounds",
+    body: "Each ground in the list has wrecks 1 to 999. Type a number, or use Left and Right. "
+      + "These open water stars are totalled apart.",
+  },
+  Topic {
+    title: "Answer",
+    body: "a shows the answer, and Escape goes back. Once you've seen it, that wreck earns one star "
+      + "at most until you quit.",
   },
 ]
 
