@@ -25,6 +25,18 @@ pub type App {
   answers_seen: Set<Site> = Set(),
   moored: Site = :named(0),
 }
+  // An answer is only on the screen once it counts as seen, and a dive there then knows it.
+  claim if @screen is :answer { @answers_seen.has(@moored) }
+  claim if @answers_seen.has(@moored) { @attempt.knows_answer or @attempt.dive.is_over() }
+
+  // Stars that are won stay. An answer stays seen, and its wreck can then only gain a first star.
+  claim every method {
+    every site: Site {
+      (before, now) = ((old @stars).get(site) else 0, @stars.get(site) else 0)
+      now >= before
+        and if (old @answers_seen).has(site) { @answers_seen.has(site) and now <= max(before, 1) }
+    }
+  }
 
 pub fn App.new() -> App {
   App { chart: Chart.new(), attempt: Attempt.new(wrecks.all[0]) }
@@ -84,22 +96,26 @@ pub fn App.reply(edit self, is_yes: Bool) {
 
 fn App.leave(edit self, exit: Exit) {
   match exit {
-    :restart => @restart()
+    :restart => @start_dive(@moored)
     :quit => @has_quit = true
     :move_to(site) => {
-      @moored = site
-      @restart()
-      @show_dive()
+      @chart.settle()
+      @start_dive(site)
     }
   }
 }
 
-fn App.restart(edit self) {
-  @attempt = Attempt.new(@moored.wreck(), @answers_seen.has(@moored))
+fn App.start_dive(edit self, site: Site) {
+  (@moored, @attempt) = (site, Attempt.new(site.wreck(), @answers_seen.has(site)))
+  @screen = :dive
 }
 
 // The first look at an answer costs stars, so it's asked about.
 pub fn App.request_answer(edit self) {
+  claim if not (old @answers_seen).has(@moored) {
+    identical(self, App { ..old self, question: :see_answer })
+  }
+
   if @answers_seen.has(@moored) { @show_answer() } else { @question = :see_answer }
 }
 
@@ -120,8 +136,10 @@ pub fn App.show_chart(edit self) {
 pub fn App.apply(edit self, command: Command) {
   turns = @attempt.dive.log.size
   @attempt.apply(command)
-  if @attempt.dive.log.size > turns { @replay_frame = 0 }
-  @stars[@moored] = max(@best(@moored), @attempt.stars())
+  if @attempt.dive.log.size > turns {
+    @replay_frame = 0
+    @stars[@moored] = max(@best(@moored), @attempt.stars())
+  }
 }
 
 // Keys never wait for a replay.

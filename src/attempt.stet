@@ -45,6 +45,8 @@ pub fn Attempt.learn_answer(edit self) {
 // One star for clearing the wreck. Unless its answer was known, there's another for doing it within
 // par, and another for doing it in your head.
 pub fn Attempt.stars(self) -> Stars {
+  claim if @knows_answer { result <= 1 }
+
   if not @dive.is_cleared() { return 0 }
   if @knows_answer { return 1 }
   1 + [@dive.log.size <= @wreck.par(), not @has_used_slate].count(is_earned => is_earned)
