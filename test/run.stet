@@ -1,43 +1,17 @@
-// Types into the built program, PROGRAM, on a terminal of its own, and checks what it draws.
+// Types into the built program, and checks what it draws.
 //
 // Keep this to starting, a key or two and quitting. Test whole screens with a ui.Session.
-import exec
-import net
-import settings
-import tasks
-import extra/tui
-
-// Plays the program's output on `screen`, which is a terminal emulator, until that shows `text`.
-fn wait_for(terminal: net.Conn, edit screen: tui.Pane, text: Str) {
-  while not screen.frame(0).text().contains(text) {
-    output = tasks.limit_waits(10s, () => terminal.next()) catch _ { none }
-    _ = screen.push(output else panic("it didn't show {text}, but {screen.frame(0).text()}"))
-  }
-}
+import ./player { Player }
 
 fn main() {
-  program = settings.program("PROGRAM") else panic("PROGRAM isn't set")
-  options = exec.Start {
-    input: :terminal,
-    output: :terminal,
-    rows: 24,
-    columns: 80,
-    input_permit: exec.any_input(),
-  }
+  var player = Player.start(rows: 24)
+  player.press("\r65\r-15litr", "Restart this dive?")
+  player.press("es", "-15lit")
+  player.press("\x7f\x7f\x7f\r", "★★★  All the gold is aboard")
 
-  :started(child) = exec.start(program, options) else panic("it didn't start")
-  terminal = Exec.stream(child, :input) else panic("it has no terminal")
-  var screen = tui.Pane.new(80, 24, 0)
-  wait_for(terminal, edit screen, "The Rowing Boat")
-  terminal.add("\r65\r-15litr".bytes)
-  wait_for(terminal, edit screen, "Restart this dive?")
-  terminal.add("es".bytes)
-  wait_for(terminal, edit screen, "-15lit")
-  terminal.add("\x7f\x7f\x7f\r".bytes)
-  wait_for(terminal, edit screen, "★★★  All the gold is aboard")
-  terminal.add("q".bytes)
-
-  // Read to the end, since it can't end while the terminal's buffer is full.
-  while tasks.limit_waits(10s, () => terminal.next()) is not none {}
-  if not exec.wait_for_end(child) is :exited(0) { panic("it didn't end cleanly") }
+  // At the last row, a paste of a million digits is refused, and leaves the number as it was.
+  player.press("w\x1b[F999\x1b[C", "Tows 999")
+  player.press("\x1b[200~{"1".repeat(1_000_000)}\x1b[201~\r", "The wrecks are numbered 1 to 999.")
+  player.press("\x1b[A\x1b[B\ray", "The answer to Tows 999.")
+  player.quit()
 }
