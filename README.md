@@ -1,5 +1,5 @@
 # Lift the Gold Gently
-A mental arithmetic game for the terminal. Raise every chest from eight wrecks, on one tank of air each. Air swells as it rises, so a load that barely lifted below can bolt at the surface and spill.
+A mental arithmetic game for the terminal. Raise every chest from eight wrecks, on one tank of air each, and then practise on 3,996 more in open water. Air swells as it rises, so a load that barely lifted below can bolt at the surface and spill.
 
     stet build
     tmp/main
@@ -23,16 +23,34 @@ Try the first wreck, whose 30 kg chest lies at 10 m. Press Enter to dive. Type `
 | Enter | Go to the next bag, or take the turn after the last |
 | Page Up, Page Down | Scroll the dive log, which has the sums for every turn |
 | `s` | Show the slate, which does the coming turn's sums for you, or put it away |
+| `a` | Show the wreck's answer. The arrows, Page Up and Page Down scroll it, and Escape goes back |
 | `r`, `w`, `?`, `q` | Restart, choose a wreck, read the rules, quit |
 | Ctrl-C | Quit at once |
 
 Only Enter takes a turn. Spaces around a number or its sign don't matter, so `- 15` and `15 -` both vent 15 L, but `6 5` and `32 1/2` have to be corrected. So does a character that can't be seen, which the field shows as `□`.
 
-`r` and `q` ask first if you've taken a turn or typed something in an order, and `q` does so on every screen. `y` means yes. Any other key, or a paste, means no and does nothing else. They don't ask once the wreck is cleared, a chest has spilled, or you've been warned that a chest is past lifting.
+`r`, `q` and choosing another wreck ask first if you've taken a turn or typed something in an order, and `q` does so on every screen. `y` means yes. Any other key, or a paste, means no and does nothing else. They don't ask once the wreck is cleared, a chest has spilled, or you've been warned that a chest is past lifting. Choosing the same wreck goes back to your dive.
 
 Clearing a wreck earns a star, with another for doing it within par, and another for not using the slate. While any order can't be read, `s` says what's wrong with it, and doesn't bring the slate out or cost its star.
 
 The game warns you when the whole tank could no longer lift a chest. A dive can be hopeless in other ways, and may then go without a warning.
+
+### Open water
+Four grounds follow the eight wrecks in the list. Each has wrecks numbered 1 to 999, and a number always gives the same wreck. Chests weigh 20 to 120 kg, and the tank holds 5 to 40 L more than the answer takes.
+
+| Ground | Chests | Ledges | Par | Chains |
+|-|-|-|-|-|
+| Shallows | 1 or 2 | 10 to 20 m | 2 to 4 | None, and par can't be beaten |
+| Deeps | 3 or 4 | 20 to 40 m | 3 to 6 | None, and par can't be beaten |
+| Tangles | 2 to 4 | 10 to 40 m | 3 to 7 | One or two, and a chain tugs in the answer |
+| Tows | 2 to 4 | 10 to 40 m | 3 to 8 | One or two, and the tank can't lift every chest by its own bag |
+
+On a ground's row, Left and Right step the number. Or type one: the first digit replaces the number that's shown, and Backspace corrects it. Enter dives. It refuses anything but a whole number from 1 to 999, and leaving the row then brings back the number from before. After a clear, the row offers the next number.
+
+Each numbered wreck keeps its own best stars, and the list totals them apart from the 24.
+
+### The answer
+In any dive, `a` shows orders that clear the wreck in par, with their sums. Your own dive waits as it was. The first time at a wreck, the game asks, because from then until you quit a clear there earns one star at most. Stars that you've already won stay.
 
 ## What's proved
 These hold for any dive and any orders:
@@ -42,7 +60,8 @@ These hold for any dive and any orders:
 - The air that's stored, bagged and vented always adds up to the tank. The tank is never refilled, and the vented total never falls.
 - Orders in whole litres are refused only if the tank or a bag hasn't the air, or the bag is out of the water. Then nothing changes, and the reason is a true one. Otherwise each bag gets exactly its order. No orders can crash a turn.
 - A dive only moves on at the command that Enter gives, and then by one turn, with the order that was read from each bag's field. If any field can't be read, it doesn't move on.
-- When the game finds that there's something to lose, a request to restart or quit only asks the question, and answering no changes nothing else in the game. Finding that out, and which keys mean yes and no, are only tested.
+- When the game finds that there's something to lose, a request to restart, to quit or to move to another wreck only asks the question, and saying no changes nothing else in the game. Finding that out, and which keys mean yes and no, are only tested.
+- An answer is only open once it counts as seen, and a request for one that hasn't been seen only asks the question. From then on, whatever you do, that wreck's best can't rise above one star. No wreck's best ever falls.
 - The slate comes out, and counts as used, just when it's asked for during a dive and every bag's field can be read. It can be put away whatever is typed.
 - A chain never stretches. It pulls equally on both chests, and only if it ends the turn taut or its upper chest surfaces. Nothing tugs a chest that has no chain, and if neither chest has lift to spare, a chain gives them none.
 - A tug is exactly what the rules page says: half of the difference in spare lift that the slack doesn't take up. If the weaker chest ends the turn on the seabed, the tug is whatever the stronger has beyond the lift that takes it to the chain's end.
@@ -52,13 +71,17 @@ These hold for any dive and any orders:
 The proofs stop at the game's numbers. They don't cover reading the keys or drawing the screen.
 
 ## What's only tested
-- Every wreck can be cleared with its tank, in par. A test types a solution to each one into the game. Par isn't shown to be the shortest.
+- Every wreck can be cleared with its tank, in par. A test reads the orders from the answer's text for all 8 and all 3,996, types them, and compares the sums. slow/every_answer.stet does the 3,996 on the built program's screen, in about three minutes.
+- That each of the 3,996 fits its ground, has its own chests, and is unlike the number before it. A checksum pins them all, so that a change to any of them is noticed.
+- That no dive beats par where there's no chain. Every order on every turn is searched, for each such wreck. With a chain, par may not be the shortest.
+- How keys become a wreck's number, and what its row shows.
+- That no key at the answer touches your dive, and that a lost dive mentions `a`.
 - How keys become an order, that Enter takes a turn whose orders are good, and that no other key does. Every run of up to five keys from a small set of digits, signs, Space and a decimal point is tried, and so are orders that are partly pasted, every ASCII key, and the usual ways that terminals send Backspace, Enter and the arrows.
-- That `r` and `q` ask just when a dive is begun and not lost, on generated dives at every wreck. Every ASCII key is tried as a stray key on each screen, and as an answer.
-- That the screen shows the game's numbers. At every wreck, generated dives check each bag's row, each chain's slack, the air totals and where the chests are drawn, after every turn.
+- That `r`, `q` and choosing another wreck ask just when a dive is begun and not lost, on generated dives at each of the eight wrecks. Every ASCII key is tried as a stray key on each screen, and as an answer.
+- That the screen shows the game's numbers. At each of the eight wrecks, generated dives check each bag's row, each chain's slack, the air totals and where the chests are drawn, after every turn.
 - That a character that can't be seen is shown by a mark. Both ends of each of Unicode's ranges of such characters are tried.
 - The log's text. Generated dives check every word and number of it against the recorded moves, and check its advice by trying the amounts of air.
-- How fractions are written, the wording of refusals, the slate's sums, the stars, and that the warning about a chest that's past lifting is shown.
+- How fractions are written, the wording of refusals, the slate's sums, which stars a dive earns and how they're totalled, and that the warning about a chest that's past lifting is shown.
 
 ## What's checked at run time
 - That each chain joins two chests and reaches from ledge to ledge, as a dive starts.
@@ -68,7 +91,8 @@ The proofs stop at the game's numbers. They don't cover reading the keys or draw
 | In src/ | What's there |
 |-|-|
 | force, physics, load, chain, dive | The rules and their claims |
-| wrecks | The wrecks, each with a solution |
-| entry, attempt, app | The state of the game, and what the player can do to it |
-| log, replay | A turn as sums, and as moving figures |
-| view, chart_view, dive_view, rules_view, question_view, gauges, sea, styles | The screens and their keys |
+| wrecks | The eight wrecks, each with its answer |
+| grounds, pilot | The numbered wrecks, and the search for their answers |
+| entry, attempt, dial, chart, app | The state of the game, and what the player can do to it |
+| log, answer, replay | A turn or an answer as sums, and a turn as moving figures |
+| view, chart_view, dive_view, answer_view, rules_view, question_view, fields, gauges, sea, styles | The screens and their keys |
