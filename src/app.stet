@@ -25,6 +25,9 @@ pub type App {
   answers_seen: Set<Site> = Set(),
   moored: Site = :named(0),
 }
+  // Stars and answers are recorded against the wreck that is really being dived on.
+  claim @attempt.wreck == @moored.wreck()
+
   // An answer is only on the screen once it counts as seen, and a dive there then knows it.
   claim if @screen is :answer { @answers_seen.has(@moored) }
   claim if @answers_seen.has(@moored) { @attempt.knows_answer or @attempt.dive.is_over() }
