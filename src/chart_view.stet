@@ -87,12 +87,14 @@ fn wreck_list(edit app: App) {
 }
 
 fn cell(app: App, row: Size, column: Size) -> Text {
-  dial = app.chart.dial(row)
-  if column == 0 { return name(dial else return wrecks.all[row].name) }
+  dial = app.chart.dial(row) else {
+    wreck = wrecks.all[row]
+    return if column == 0 { wreck.name } else { figures(wreck, app.best(:named(row)))[column - 1] }
+  }
 
+  if column == 0 { return name(dial) }
   site = app.chart.site(row) else return "-"
-  wreck = dial?.wreck else wrecks.all[row]
-  figures(wreck, app.best(site))[column - 1]
+  figures(dial.wreck else panic("a good number has a wreck"), app.best(site))[column - 1]
 }
 
 fn name(dial: Dial) -> Text {
