@@ -1,7 +1,7 @@
 # Notes
 
 ## Open questions about the spec
-None.
+- With decimals chosen, how should an amount be written if one figure after the point can't hold it, such as `33 1/3` or `11 1/4`? The ticket for `d` asks for one figure, but rules 1 and 7 forbid rounding: a chest that rises on `+1/90` kg would show `+0.0`. So for now such an amount stays a fraction. If `33.3` is wanted, those two rules have to change. `11.25` would break neither, but has two figures.
 
 ## Rules that must always hold
 1. My lift is exactly what the depth, air and weight on the screen say. Nothing is rounded, and there's no luck.
@@ -15,6 +15,8 @@ None.
 9. A ground and a number always give the same wreck, on any machine and whatever I played before.
 10. Every one of the 3,996 numbered wrecks is cleared, in par, by typing the answer that I'm shown.
 11. Once I've seen an answer, no dive at that wreck earns more than one star in that game. Stars already won stay.
+12. `d` never changes my dive, my typed orders, the selected bag or my stars.
+13. With fractions chosen, every sum is written in whole numbers and fractions, whether or not I've pressed `d` before.
 
 ## Other rules
 - Air is counted in whole litres, as measured at the surface.
@@ -45,6 +47,9 @@ None.
 - After a clear at the last of the eight wrecks, the list stays on it.
 - `a` asks about an answer that I haven't seen even if there's no dive to lose. It's no longer typed into an order, unless it's pasted.
 - A dive that was cleared before I saw the answer goes on showing the stars that it won.
-- At the answer, only scrolling, Escape, `?`, `q` and Ctrl-C do anything.
+- At the answer, only scrolling, Escape, `d`, `?`, `q` and Ctrl-C do anything.
 - A dive is lost, and `a` is mentioned, as soon as a chest spills or is past lifting.
 - The question at `q` gives one total, of the stars at the eight wrecks and in open water.
+- With decimals chosen, each amount that's a whole number of tenths is a decimal, and any other stays a fraction. So one row or line can have both.
+- The hint for `d` names what it would switch to.
+- `d` leaves a refusal on the screen, and doesn't scroll the log or the answer.
