@@ -8,11 +8,18 @@ pub const kg = 5040
 // the largest tank can lift, and only shows that sums of forces can't overflow.
 pub type Force = Int where -1_000_000 * kg <= it <= 1_000_000 * kg
 
-// Writes a force in kilograms, as a mixed number in its lowest terms, such as "-28 4/7".
-pub fn text(force: Force) -> Text {
+// How the player likes the sums to be written.
+pub type Notation = fractions | decimals
+
+const tenth = kg / 10
+
+// Writes a force in kilograms, as a mixed number in its lowest terms, such as "-28 4/7", or as a
+// decimal, such as "-28.5". Nothing is rounded, so what isn't in whole tenths stays a fraction.
+pub fn text(force: Force, notation: Notation = :fractions) -> Text {
   sign = if force < 0 { "-" } else { "" }
   (whole, rest) = (force.abs() / kg, force.abs() % kg)
   if rest == 0 { return "{sign}{whole}" }
+  if notation is :decimals and rest % tenth == 0 { return "{sign}{whole}.{rest / tenth}" }
 
   divisor = rest.gcd(kg)
   fraction = "{rest / divisor}/{kg / divisor}"
@@ -20,6 +27,6 @@ pub fn text(force: Force) -> Text {
 }
 
 // The same, with a plus sign if the force is upward.
-pub fn signed_text(force: Force) -> Text {
-  if force > 0 { "+{text(force)}" } else { text(force) }
+pub fn signed_text(force: Force, notation: Notation = :fractions) -> Text {
+  if force > 0 { "+{text(force, notation)}" } else { text(force, notation) }
 }

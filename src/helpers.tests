@@ -25,6 +25,14 @@ pub fn read_force(written: Str) -> Int {
   if written.starts_with("-") { -total } else { total }
 }
 
+// Reads a decimal that has one figure after its point, such as "-0.5".
+pub fn read_decimal(written: Str) -> Int {
+  (whole, some(figure)) = written.trim_prefix("-").cut('.') else panic("{written} has no point")
+  if whole.is_empty() or figure.size != 1 or figure == "0" { panic("{written} isn't short") }
+  tenths = "{whole}{figure}".parse_digits(10) else panic("{written} isn't a number")
+  (if written.starts_with("-") { -tenths } else { tenths }) * kg / 10
+}
+
 // The orders for up to twelve turns of a careless dive, none of which is refused. Most leave a
 // chest within 25 kg of its balance, where it can rise, hang, sink or tow.
 pub fn random_turns(take dive: Dive, seed: u64) -> List<List<Order>> {

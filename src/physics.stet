@@ -1,5 +1,5 @@
 // How air lifts a chest, and how far the chest then moves.
-import ./force { Force, kg }
+import ./force { Force, Notation, kg }
 
 // Chests move in steps of this many metres, which keeps every pressure a multiple of half a bar.
 pub const step = 5
@@ -21,8 +21,10 @@ pub type Litres = Int where 0 <= it <= 9999
 pub type Kilos = Int where 1 <= it <= 999
 
 // The pressure is one bar at the surface, and one more for every 10 m.
-pub fn pressure_text(depth: Depth) -> Text {
-  if depth % 10 == 0 { "{1 + depth / 10}" } else { "{1 + depth / 10}½" }
+pub fn pressure_text(depth: Depth, notation: Notation = :fractions) -> Text {
+  whole = 1 + depth / 10
+  if depth % 10 == 0 { return "{whole}" }
+  if notation is :decimals { "{whole}.5" } else { "{whole}½" }
 }
 
 // The water squeezes the air by its pressure, and each litre that's left lifts a kilogram.
