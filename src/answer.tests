@@ -4,8 +4,8 @@ import ./helpers { orders_in }
 import ./wrecks
 
 // Reads the orders from the answer's text, and types them a key at a time.
-fn expect_answer_to_clear(wreck: Wreck) {
-  shown = lines(wreck).map(line => line.text)
+fn expect_answer_to_clear(wreck: Wreck, notation: Notation) {
+  shown = lines(wreck, notation).map(line => line.text)
   var attempt = Attempt.new(wreck)
   for order in orders_in(shown) {
     expect not attempt.dive.is_over()
@@ -25,7 +25,7 @@ fn expect_answer_to_clear(wreck: Wreck) {
 
   var logged = List<Text>()
   for at, moves in dive.log {
-    logged.append(log.lines("Turn {at + 1}", moves).map(line => line.text))
+    logged.append(log.lines("Turn {at + 1}", moves, notation).map(line => line.text))
   }
 
   expect shown[1..shown.size - 1] == logged
@@ -34,11 +34,13 @@ fn expect_answer_to_clear(wreck: Wreck) {
 }
 
 test "each of the eight wrecks is cleared in par by typing its answer, with the same sums" {
-  expect_answer_to_clear(wrecks.all[each(0..8)])
+  expect_answer_to_clear(wrecks.all[each(0..8)], each(Notation.all))
 }
 
 test "so is every wreck in open water" {
   set_time_limit(120s)
   ground = each(Ground.all)
-  for number in 1..=999 { expect_answer_to_clear(grounds.wreck(ground, number)) }
+  for number in 1..=999 {
+    expect_answer_to_clear(grounds.wreck(ground, number), :fractions)
+  }
 }

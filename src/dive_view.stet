@@ -106,7 +106,7 @@ fn dive_log(attempt: Attempt) {
   turns = attempt.dive.log
   ui.scroll_list("log", turns.size + 1, follows_end: true, takes_focus: false, item: item => {
     if item == 0 { return ui.text(attempt.wreck.tip) }
-    show_lines(log.lines("Turn {item}", turns[item - 1]))
+    show_lines(log.lines("Turn {item}", turns[item - 1], :fractions))
   })
 
   // A new turn is brought into view even if the player had scrolled back.
@@ -120,7 +120,7 @@ fn slate(attempt: Attempt) {
       return ui.label("Slate: {attempt.explain(reason)}", style: styles.bad)
     }
 
-    show_lines(log.lines("Slate", moves))
+    show_lines(log.lines("Slate", moves, :fractions))
     ui.label("That's only a forecast. Press s to put the slate away.", style: styles.muted)
   })
 }

@@ -1,7 +1,7 @@
 // The dive log's wording: a table of the sums in a turn, and the reasons for each tug, landing and
 // spill.
 import ./chain
-import ./force { Force, kg }
+import ./force { Force, Notation, kg }
 import ./load { Move, letter }
 import ./physics { Depth, Kilos }
 
@@ -12,23 +12,23 @@ pub data Line { text: Text, tone: Tone }
 const column_widths = [5, 4, 5, 10, 8, 11, 11]
 
 // `moves` has one move for each load, including those that are already out of the water.
-pub fn lines(title: Str, moves: [Move]) -> List<Line> {
+pub fn lines(title: Str, moves: [Move], notation: Notation) -> List<Line> {
   headings: List<Text> = ["order", "air", "÷ bar", "= lift", "- weight", "+ tug", "= spare"]
   var lines: List<Line> = [Line { text: row(title, headings), tone: :heading }]
   for at, move in moves {
-    if move.before.fate is :in_water { lines.push(sums(at, move)) }
+    if move.before.fate is :in_water { lines.push(sums(at, move, notation)) }
   }
 
   for at, move in moves {
-    if move.tug < 0 { lines.push(tug_reason(moves, at)) }
+    if move.tug < 0 { lines.push(tug_reason(moves, at, notation)) }
   }
 
   for at, move in moves {
     if move.before.fate is not :in_water { continue }
     match move.after.fate {
       :in_water => {}
-      :landed => lines.push(landing_reason(at, move))
-      :spilled => lines.push(spill_reason(moves, at))
+      :landed => lines.push(landing_reason(at, move, notation))
+      :spilled => lines.push(spill_reason(moves, at, notation))
     }
   }
 
@@ -41,15 +41,15 @@ fn row(title: Str, cells: [Text]) -> Text {
   text
 }
 
-fn sums(at: Size, move: Move) -> Line {
+fn sums(at: Size, move: Move, notation: Notation) -> Line {
   cells: List<Text> = [
     if move.order > 0 { "+{move.order}" } else { "{move.order}" },
     "{move.before.air + move.order}",
-    physics.pressure_text(move.before.depth),
-    force.text(move.lift),
+    physics.pressure_text(move.before.depth, notation),
+    force.text(move.lift, notation),
     "{move.before.chest.weight}",
-    force.signed_text(move.tug),
-    force.signed_text(move.spare),
+    force.signed_text(move.tug, notation),
+    force.signed_text(move.spare, notation),
   ]
   Line { text: "{row("  {letter(at)}", cells)}  {outcome(move)}", tone: :sums }
 }
@@ -64,27 +64,29 @@ fn outcome(move: Move) -> Text {
 }
 
 // A force that's subtracted, in brackets if it's negative.
-fn term(amount: Force) -> Text {
-  if amount < 0 { "({force.text(amount)})" } else { force.text(amount) }
+fn term(amount: Force, notation: Notation) -> Text {
+  if amount < 0 { "({force.text(amount, notation)})" } else { force.text(amount, notation) }
 }
 
 // Explains the tug that holds back the load at `upper_at`.
-fn tug_reason(moves: [Move], upper_at: Size) -> Line {
+fn tug_reason(moves: [Move], upper_at: Size, notation: Notation) -> Line {
   (lower_at, length) = partner(moves, upper_at) else panic("only a chain tugs")
   (upper, lower) = (moves[upper_at], moves[lower_at])
   (upper_name, lower_name) = (letter(upper_at), letter(lower_at))
-  upper_spare = force.text(upper.spare - upper.tug)
+  upper_spare = force.text(upper.spare - upper.tug, notation)
   slack = chain.slack(upper.before, lower.before, length) * physics.lift_per_metre
 
   sum = if upper.spare - lower.spare == slack {
-    less_slack = if slack == 0 { "" } else { " - {force.text(slack)} for slack" }
-    "{upper_name} tugs {lower_name}: ({upper_spare} - {term(lower.spare - lower.tug)}{less_slack}) ÷ 2"
+    lower_spare = term(lower.spare - lower.tug, notation)
+    less_slack = if slack == 0 { "" } else { " - {force.text(slack, notation)} for slack" }
+    "{upper_name} tugs {lower_name}: ({upper_spare} - {lower_spare}{less_slack}) ÷ 2"
   } else {
     usable = chain.tether(upper.before, lower.before, length) * physics.lift_per_metre
-    "{lower_name} on the seabed anchors {upper_name}: {upper_spare} - {term(usable)} that the chain allows"
+    "{lower_name} on the seabed anchors {upper_name}: "
+      + "{upper_spare} - {term(usable, notation)} that the chain allows"
   }
 
-  Line { text: "  {sum} = {force.text(lower.tug)} kg", tone: :tug }
+  Line { text: "  {sum} = {force.text(lower.tug, notation)} kg", tone: :tug }
 }
 
 // The chain that the load had as the turn began.
@@ -92,16 +94,16 @@ fn partner(moves: [Move], at: Size) -> (Size, Depth)? {
   chain.partner(moves.map(move => move.before), at)
 }
 
-fn landing_reason(at: Size, move: Move) -> Line {
+fn landing_reason(at: Size, move: Move, notation: Notation) -> Line {
   Line {
-    text: "  {letter(at)} lands gently, with {force.text(move.spare)} kg to spare.",
+    text: "  {letter(at)} lands gently, with {force.text(move.spare, notation)} kg to spare.",
     tone: :good,
   }
 }
 
-fn spill_reason(moves: [Move], at: Size) -> Line {
+fn spill_reason(moves: [Move], at: Size, notation: Notation) -> Line {
   move = moves[at]
-  var text = "  {letter(at)} bolts: {force.text(move.spare)} kg to spare is over 10."
+  var text = "  {letter(at)} bolts: {force.text(move.spare, notation)} kg to spare is over 10."
 
   // With a chain, the right amount would depend on the other bag too.
   if partner(moves, at) is none {

@@ -4,10 +4,10 @@ import ./load { Chest, Load, Order }
 import ./wrecks
 
 // The log of the last of these turns.
-fn last_turn(chests: [Chest], turns: [List<Order>]) -> List<Text> {
+fn last_turn(chests: [Chest], turns: [List<Order>], notation: Notation = :fractions) -> List<Text> {
   var dive = Dive.new(2000, chests)
   for orders in turns { dive.take_turn(orders) }
-  lines("Turn {turns.size}", dive.log[turns.size - 1]).map(line => line.text)
+  lines("Turn {turns.size}", dive.log[turns.size - 1], notation).map(line => line.text)
 }
 
 const apart = [Chest { weight: 30, seabed: 10 }, Chest { weight: 36, seabed: 25 }]
@@ -81,7 +81,7 @@ test "the sum that's printed for a tug comes to the tug that was applied" (fills
     dive.take_turn([Int(left) - dive.loads[0].air, Int(right) - dive.loads[1].air])
 
     moves = dive.log[dive.log.size - 1]
-    reasons = lines("", moves).filter(line => line.tone is :tug)
+    reasons = lines("", moves, :fractions).filter(line => line.tone is :tug)
     expect reasons.size == if moves[0].tug == 0 { 0 } else { 1 }
     for reason in reasons {
       (sum, answer) = (reason.text.cut(':').1 else panic("it has no colon")).cut('=')
@@ -193,7 +193,8 @@ fn check_dive(chests: [Chest], seed: u64) -> List<Text> {
   var dive = Dive.new(9999, chests), seen = List<Text>()
   for orders in random_turns(dive, seed) { dive.take_turn(orders) }
   for moves in dive.log {
-    written = lines("", moves)[1..].map(line => Line { ..line, text: single_spaced(line.text) })
+    written =
+      lines("", moves, :fractions)[1..].map(line => Line { ..line, text: single_spaced(line.text) })
     expect written == expected_lines(moves)
     seen.append(written.map(line => line.text))
   }
@@ -212,4 +213,55 @@ test "careless dives reach everything that the log can say" {
   tugs = ["A tugs B", "B tugs A", "C tugs D", "D tugs C", "for slack", "anchors A", "anchors D"]
   endings = ["hangs", "rests", "D lands", "D bolts", "have landed it", "have stopped it"]
   expect (tugs[..] + endings).filter(phrase => not seen.any(line => line.contains(phrase))) == []
+}
+
+test "decimals keep their columns, signs and brackets, beside what has to stay a fraction" {
+  expect last_turn(chained, [[85, 90]], :decimals) == [
+    "Turn 1  order  air ÷ bar     = lift - weight       + tug     = spare",
+    "  A       +85   85     2       42.5       30     -11 1/4      +1 1/4  10→5 m",
+    "  B       +90   90     3         30       40     +11 1/4      +1 1/4  20→15 m",
+    "  A tugs B: (12.5 - (-10)) ÷ 2 = 11 1/4 kg",
+  ]
+  expect last_turn(chained, [[59, 270]], :decimals)[3]
+    == "  B tugs A: (50 - (-0.5) - 40 for slack) ÷ 2 = 5 1/4 kg"
+  expect last_turn(chained, [[81, 0]], :decimals)[3]
+    == "  B on the seabed anchors A: 10.5 - 0 that the chain allows = 10.5 kg"
+}
+
+test "a chest that rises on a sliver of lift isn't shown with none" {
+  row = last_turn(wrecks.all[7].chests, [[0, 0, 298, 364]], :decimals)[4]
+  expect single_spaced(row) == "D +364 364 5 72.8 75 +2 19/90 +1/90 40→35 m"
+}
+
+// Converts a line by hand, as the player used to.
+fn in_decimals(line: Str) -> Text {
+  var text = line.replace("½", ".5") + " "
+  tenths = ["1/10", "1/5", "3/10", "2/5", "1/2", "3/5", "7/10", "4/5", "9/10"]
+  for at, fraction in tenths {
+    for after in [" ", ")"] {
+      for digit in 0..10 {
+        text = text.replace("{digit} {fraction}{after}", "{digit}.{at + 1}{after}")
+      }
+
+      for before in [" ", "(", "+", "-"] {
+        text = text.replace("{before}{fraction}{after}", "{before}0.{at + 1}{after}")
+      }
+    }
+  }
+
+  single_spaced(text)
+}
+
+test "with decimals, every line says the same, and its columns end in the same places" (seed: u64) {
+  var dive = Dive.new(9999, wrecks.all[each(0..wrecks.all.size)].chests)
+  for orders in random_turns(dive, seed) { dive.take_turn(orders) }
+  for moves in dive.log {
+    (before, after) = (lines("", moves, :fractions), lines("", moves, :decimals))
+    expect after.map(line => (line.tone, single_spaced(line.text)))
+      == before.map(line => (line.tone, in_decimals(line.text)))
+    for row in after.filter(line => line.tone is :sums) {
+      cells = row.text.char_list()
+      expect [13, 18, 24, 35, 44, 56, 68].all(end => cells[end - 1] != ' ' and cells[end] == ' ')
+    }
+  }
 }

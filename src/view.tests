@@ -148,7 +148,7 @@ test "the screen has the latest turn's log, and the slate had the same sums" (se
 
     dive.take_turn(orders)
     for (keys, title) in [("s", Text("Slate")), ("s{up}\r", "Turn {turn + 1}")] {
-      sums = log.lines(title, dive.log[turn]).map(line => line.text).join(" ")
+      sums = log.lines(title, dive.log[turn], :fractions).map(line => line.text).join(" ")
       without_scroll_bar = game.press(keys).replace("┃", "")
       expect single_spaced(without_scroll_bar).contains(single_spaced(sums))
     }
@@ -814,7 +814,7 @@ fn expect_answer_to_earn_one_star(ground: Ground, number: Int) -> Game {
   expect dive.log.size == game.app.attempt.wreck.par() and 5 <= dive.stored <= 40
   var logged = List<Text>()
   for at, moves in dive.log {
-    logged.append(log.lines("Turn {at + 1}", moves).map(line => line.text))
+    logged.append(log.lines("Turn {at + 1}", moves, :fractions).map(line => line.text))
   }
 
   expect rows[1..rows.size - 1].join(" ") == single_spaced(logged.join(" "))
