@@ -12,7 +12,7 @@ pub fn show(edit app: App) {
   ui.overlay(:center, width: :fill, height: :fill, children: () => {
     wreck = app.attempt.wreck
     ui.label(" The answer to {wreck.name}. This is not your dive.", style: banner_style)
-    ui.scroll("answer", () => dive_view.show_lines(answer.lines(wreck, :fractions)))
+    ui.scroll("answer", () => dive_view.show_lines(answer.lines(wreck, app.notation)))
     ui.label("Up, Down, Page Up and Page Down scroll. Escape goes back to your dive.")
     if ui.is_pressed(:escape, help: "back") { app.close_answer() }
     ui.key_help()

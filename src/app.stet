@@ -1,6 +1,7 @@
 // The state of the whole game. This module knows nothing about the terminal.
 import ./attempt { Attempt, Command, Stars }
 import ./chart { Chart, Site }
+import ./force { Notation }
 import ./replay { FrameNumber }
 import ./wrecks
 
@@ -21,6 +22,7 @@ pub type App {
   pub readonly attempt: Attempt,
   pub readonly replay_frame: FrameNumber = replay.last_frame,
   pub readonly question: Question? = none,
+  pub readonly notation: Notation = :fractions,
   pub readonly has_quit: Bool = false,
   answers_seen: Set<Site> = Set(),
   moored: Site = :named(0),
@@ -129,6 +131,13 @@ fn App.show_answer(edit self) {
 }
 
 pub fn App.close_answer(edit self) { @screen = :dive }
+
+pub fn App.switch_notation(edit self) {
+  // The dive, its orders, the selected bag and the stars stay as they were, as does all else.
+  claim @notation != old @notation and identical(self, App { ..old self, notation: @notation })
+
+  @notation = if @notation is :fractions { :decimals } else { :fractions }
+}
 
 // Once a wreck is cleared, the chart suggests the next one.
 pub fn App.show_chart(edit self) {

@@ -5,6 +5,7 @@ import ./app { App }
 import ./attempt { Attempt, Command }
 import ./dive { Dive }
 import ./fields
+import ./force { Notation }
 import ./gauges
 import ./load { letter }
 import ./log { Line, Tone }
@@ -23,12 +24,12 @@ table tone_style(tone: Tone) -> Style {
 }
 
 pub fn show(edit app: App) {
-  show_attempt(app.attempt, app.replay_frame)
+  show_attempt(app.attempt, app.replay_frame, app.notation)
   if app.screen is :dive { handle_keys(edit app) }
   if app.is_replaying() and ui.every("replay", frame_time) { app.advance_replay() }
 }
 
-fn show_attempt(attempt: Attempt, replay_frame: FrameNumber) {
+fn show_attempt(attempt: Attempt, replay_frame: FrameNumber, notation: Notation) {
   title(attempt)
   ui.with_size((columns, rows) => ui.column(height: :fill, () => {
     // The log needs the rest. On a narrow terminal, the numbers matter more than the picture.
@@ -41,9 +42,9 @@ fn show_attempt(attempt: Attempt, replay_frame: FrameNumber) {
     })
 
     if attempt.is_slate_out and not attempt.dive.is_over() {
-      slate(attempt)
+      slate(attempt, notation)
     } else {
-      dive_log(attempt)
+      dive_log(attempt, notation)
     }
   }))
 
@@ -74,7 +75,7 @@ fn command_for(key: Key, mods: Mods) -> Command? {
 
   match key {
     // These are shortcuts, and aren't typed into an order.
-    :char('s' | 'a' | 'r' | 'w' | '?' | 'q') => none
+    :char('s' | 'a' | 'r' | 'w' | 'd' | '?' | 'q') => none
     :char(other) => typing(other)
     :up | :left => :previous_bag
     :down | :right | :tab => :next_bag
@@ -102,11 +103,11 @@ fn title(attempt: Attempt) {
 }
 
 // The wreck's tip comes first, and then an item for each turn.
-fn dive_log(attempt: Attempt) {
+fn dive_log(attempt: Attempt, notation: Notation) {
   turns = attempt.dive.log
   ui.scroll_list("log", turns.size + 1, follows_end: true, takes_focus: false, item: item => {
     if item == 0 { return ui.text(attempt.wreck.tip) }
-    show_lines(log.lines("Turn {item}", turns[item - 1], :fractions))
+    show_lines(log.lines("Turn {item}", turns[item - 1], notation))
   })
 
   // A new turn is brought into view even if the player had scrolled back.
@@ -114,13 +115,13 @@ fn dive_log(attempt: Attempt) {
 }
 
 // Takes the log's place, and does the coming turn's sums for the player.
-fn slate(attempt: Attempt) {
+fn slate(attempt: Attempt, notation: Notation) {
   ui.scroll("slate", takes_focus: false, children: () => {
     moves = attempt.forecast() catch reason {
       return ui.label("Slate: {attempt.explain(reason)}", style: styles.bad)
     }
 
-    show_lines(log.lines("Slate", moves, :fractions))
+    show_lines(log.lines("Slate", moves, notation))
     ui.label("That's only a forecast. Press s to put the slate away.", style: styles.muted)
   })
 }

@@ -23,6 +23,11 @@ pub fn show(edit app: App) {
       }
     }
 
+    other_notation = if app.notation is :fractions { "decimals" } else { "fractions" }
+    if app.screen is not :chart and ui.is_pressed(:char('d'), help: other_notation) {
+      app.switch_notation()
+    }
+
     if ui.is_pressed(:char('?'), help: "rules") { app.is_reading_rules = true }
   }
 
