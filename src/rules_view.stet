@@ -49,10 +49,16 @@ const topics = [
     body: "a shows the answer, and Escape goes back. Once you've seen it, that wreck earns one star "
       + "at most until you quit.",
   },
+  Topic {
+    title: "Sums",
+    body: "d switches them to decimals, where one figure is exact, and back.",
+  },
 ]
 
+// There's no room for a border at 80 by 24.
 pub fn show(edit app: App) {
-  ui.panel("How to lift gold", height: :fill, padding: (1, 0), children: () => {
+  ui.column(height: :fill, padding: (1, 0), () => {
+    ui.label("How to lift gold", style: styles.gold, align: :center)
     ui.scroll(
       "rules",
       () => for topic in topics {

@@ -440,8 +440,9 @@ test "s says what's wrong with any bag's order, and can still put the slate away
 test "the rules fit on one screen, and the dive is as it was afterward" {
   rules = screen_after("6?5")
   expect rules.contains("Pressure is 1 bar") and rules.contains("scroll the log")
-  expect single_spaced(rules.replace("│", "")).contains("y means yes.")
+  expect single_spaced(rules).contains("y means yes.")
   expect rules.contains("wrecks 1 to 999") and rules.contains("until you quit.")
+  expect rules.contains("d switches them to decimals")
   expect not rules.contains("┃")  // the scroll bar
   expect screen_after("6?5?") == screen_after("6") and screen_after("6?\x1b") == screen_after("6")
 }
