@@ -24,6 +24,7 @@ Try the first wreck, whose 30 kg chest lies at 10 m. Press Enter to dive. Type `
 | Page Up, Page Down | Scroll the dive log, which has the sums for every turn |
 | `s` | Show the slate, which does the coming turn's sums for you, or put it away |
 | `a` | Show the wreck's answer. The arrows, Page Up and Page Down scroll it, and Escape goes back |
+| `d` | Switch the sums between fractions and decimals, in a dive or at the answer |
 | `r`, `w`, `?`, `q` | Restart, choose a wreck, read the rules, quit |
 | Ctrl-C | Quit at once |
 
@@ -52,6 +53,11 @@ Each numbered wreck keeps its own best stars, and the list totals them apart fro
 ### The answer
 In any dive, `a` shows orders that clear the wreck in par, with their sums. Your own dive waits as it was. The first time at a wreck, the game asks, because from then until you quit a clear there earns one star at most. Stars that you've already won stay.
 
+### Decimals
+`d` writes the sums in the log, the slate and the answer as decimals, so `32 1/2` becomes `32.5`, and `d` again brings the fractions back. It's free, and your choice lasts until you quit. The picture, the bags' rows and the tips don't change.
+
+A decimal has one figure after the point, and nothing is ever rounded. So an amount that isn't a whole number of tenths, such as `33 1/3` or `11 1/4`, stays a fraction.
+
 ## What's proved
 These hold for any dive and any orders:
 - A dive starts with a full tank, and each chest on its ledge with an empty bag.
@@ -63,6 +69,7 @@ These hold for any dive and any orders:
 - When the game finds that there's something to lose, a request to restart, to quit or to move to another wreck only asks the question, and saying no changes nothing else in the game. Finding that out, and which keys mean yes and no, are only tested.
 - An answer is only open once it counts as seen, and a request for one that hasn't been seen only asks the question. From then on, whatever you do, that wreck's best can't rise above one star. No wreck's best ever falls.
 - The slate comes out, and counts as used, just when it's asked for during a dive and every bag's field can be read. It can be put away whatever is typed.
+- Switching between fractions and decimals changes nothing else in the game: not the dive, the typed orders, the selected bag or the stars. That `d` does just this is only tested.
 - A chain never stretches. It pulls equally on both chests, and only if it ends the turn taut or its upper chest surfaces. Nothing tugs a chest that has no chain, and if neither chest has lift to spare, a chain gives them none.
 - A tug is exactly what the rules page says: half of the difference in spare lift that the slack doesn't take up. If the weaker chest ends the turn on the seabed, the tug is whatever the stronger has beyond the lift that takes it to the chain's end.
 - A chest is found to be past lifting only if its bag's air and the whole tank wouldn't lift it, and the same is true of any chest that it's chained to. No orders ever raise it after that. If there are such chests, one is always found.
@@ -81,6 +88,7 @@ The proofs stop at the game's numbers. They don't cover reading the keys or draw
 - That the screen shows the game's numbers. At each of the eight wrecks, generated dives check each bag's row, each chain's slack, the air totals and where the chests are drawn, after every turn.
 - That a character that can't be seen is shown by a mark. Both ends of each of Unicode's ranges of such characters are tried.
 - The log's text. Generated dives check every word and number of it against the recorded moves, and check its advice by trying the amounts of air.
+- That a decimal is exact, for every part of a kilogram, and that the log of a generated dive says the same in both notations, with its columns lined up. That the choice lasts, and that a game with `d` pressed here and there is the same game.
 - How fractions are written, the wording of refusals, the slate's sums, which stars a dive earns and how they're totalled, and that the warning about a chest that's past lifting is shown.
 
 ## What's checked at run time
