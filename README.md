@@ -59,23 +59,27 @@ In any dive, `a` shows orders that clear the wreck in par, with their sums. Your
 A decimal has one figure after the point, and nothing is ever rounded. So an amount that isn't a whole number of tenths, such as `33 1/3` or `11 1/4`, stays a fraction.
 
 ## What's proved
-These hold for any dive and any orders:
+The proofs are about the game's numbers and its state. Which key does what, how typed text is read, and what the screen shows are only tested.
+
+For any dive and any orders:
 - A dive starts with a full tank, and each chest on its ledge with an empty bag.
 - Lift is exactly air ÷ pressure, with nothing rounded, and a chest moves by its spare lift as the rules above say. It never sinks through the seabed.
 - A chest lands exactly when it starts a turn at 5 m with more than 0 and at most 10 kg to spare.
 - The air that's stored, bagged and vented always adds up to the tank. The tank is never refilled, and the vented total never falls.
-- Orders in whole litres are refused only if the tank or a bag hasn't the air, or the bag is out of the water. Then nothing changes, and the reason is a true one. Otherwise each bag gets exactly its order. No orders can crash a turn.
-- A dive only moves on at the command that Enter gives, and then by one turn, with the order that was read from each bag's field. If any field can't be read, it doesn't move on.
-- When the game finds that there's something to lose, a request to restart, to quit or to move to another wreck only asks the question, and saying no changes nothing else in the game. Finding that out, and which keys mean yes and no, are only tested.
-- An answer is only open once it counts as seen, and a request for one that hasn't been seen only asks the question. From then on, whatever you do, that wreck's best can't rise above one star. No wreck's best ever falls.
-- The slate comes out, and counts as used, just when it's asked for during a dive and every bag's field can be read. It can be put away whatever is typed.
-- Switching between fractions and decimals changes nothing else in the game: not the dive, the typed orders, the selected bag or the stars. That `d` does just this is only tested.
-- A chain never stretches. It pulls equally on both chests, and only if it ends the turn taut or its upper chest surfaces. Nothing tugs a chest that has no chain, and if neither chest has lift to spare, a chain gives them none.
-- A tug is exactly what the rules page says: half of the difference in spare lift that the slack doesn't take up. If the weaker chest ends the turn on the seabed, the tug is whatever the stronger has beyond the lift that takes it to the chain's end.
-- A chest is found to be past lifting only if its bag's air and the whole tank wouldn't lift it, and the same is true of any chest that it's chained to. No orders ever raise it after that. If there are such chests, one is always found.
+- Orders in whole litres are refused only if the tank or a bag hasn't the air, or the bag is out of the water. Then nothing changes, and the reason is a true one. Otherwise each bag gets exactly its order. No orders can crash the working out of a turn.
+- A chain never stretches. It pulls equally on both chests, and only if it ends the turn taut or the chest that it holds back surfaces. Nothing tugs a chest that has no chain.
+- If neither chest on a chain has lift to spare, neither rises.
+- A tug is exactly what the rules page says: half of the difference in spare lift that the slack doesn't take up. But if the weaker chest ends the turn on the seabed, the stronger keeps just enough lift to reach the chain's end, and the rest is the tug.
+- A chest counts as past lifting exactly when all the air left in the tank, added to its bag, wouldn't lift it, and the same goes for any chest that it's chained to. No orders ever raise it after that.
 - The numbers that are recorded for the log are the ones that moved the chests, and earlier turns are never rewritten.
 
-The proofs stop at the game's numbers. They don't cover reading the keys or drawing the screen.
+Whatever you do in the game:
+- Only confirming your orders moves a dive on. It moves by one turn, and each bag gets the order that was read from its field. If any field can't be read, no turn is taken.
+- If there's something to lose, restarting, quitting and moving to another wreck all ask first, and saying no changes nothing. How the game tells that there's something to lose is only tested.
+- The game asks before it first shows a wreck's answer. Once you've seen it, that wreck can gain a first star, but never a second or a third.
+- No wreck's best stars ever fall. Which stars a dive earns is only tested.
+- The slate comes out, and counts as used, only if you ask for it during a dive and every bag's field can be read. Then it always does. It can be put away whatever is typed.
+- Switching between fractions and decimals changes nothing else: not the dive, the typed orders, the selected bag or the stars.
 
 ## What's only tested
 - Every wreck can be cleared with its tank, in par. A test reads the orders from the answer's text for all 8 and all 3,996, types them, and compares the sums. slow/every_answer.stet does the 3,996 on the built program's screen, in about three minutes.
