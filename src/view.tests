@@ -1056,3 +1056,51 @@ test "a game with d pressed here and there is the same game" (seed: u64) {
 
   expect switched.press("d".repeat(presses % 2)) == plain.press("")
 }
+
+// The keys as a keypad in application mode sends them.
+fn on_keypad(keys: Str) -> Text {
+  codes = Map.of_pairs([
+    ('0', 'p'),
+    ('1', 'q'),
+    ('2', 'r'),
+    ('3', 's'),
+    ('4', 't'),
+    ('5', 'u'),
+    ('6', 'v'),
+    ('7', 'w'),
+    ('8', 'x'),
+    ('9', 'y'),
+    ('+', 'k'),
+    ('-', 'm'),
+    ('.', 'n'),
+    (',', 'l'),
+    ('*', 'j'),
+    ('/', 'o'),
+    ('=', 'X'),
+    ('\r', 'M'),
+  ])
+  keys.char_list()
+    .map(key => "\x1bO{codes.get(key) else panic("{key} isn't on the keypad")}")
+    .join("")
+}
+
+test "The Rowing Boat can be cleared on the keypad, or with just its minus" {
+  screen = screen_after(each(on_keypad("65\r-15\r"), "65\r{on_keypad("-")}15\r"))
+  expect orders_in(screen.lines()[13..].map(line => Text(line))) == ["+65", "-15"]
+  expect screen.contains("A lands gently, with 3 1/3 kg to spare.")
+  expect screen.contains("★★★  All the gold")
+}
+
+test "a slip on the keypad is refused" {
+  keys = each("6.5", "60+5")
+  screen = screen_after(on_keypad("{keys}\r"))
+  expect screen.contains("+{keys}") and screen.contains("one whole number of litres")
+  expect screen.contains("Turn 1, par 2") and screen.contains("tank 100 L")
+}
+
+test "the keypad types a wreck's number, and means no at a question" {
+  var game = Game.new()
+  expect game.press(to_row(:shallows) + on_keypad("42\r")).starts_with("Shallows 42 ")
+  expect game.press("6r").contains("Restart this dive?")
+  expect game.press(on_keypad("5")).contains("▸   +6") and not game.is_asking()
+}
