@@ -1104,3 +1104,50 @@ test "the keypad types a wreck's number, and means no at a question" {
   expect game.press("6r").contains("Restart this dive?")
   expect game.press(on_keypad("5")).contains("▸   +6") and not game.is_asking()
 }
+
+// Each screen, and each question over it.
+const places: List<Text> = [
+  "",
+  "{down.repeat(8)}4",
+  "\r",
+  "{down}\r4\t",
+  "\r65\rs",
+  "\r65\r-15\r",
+  "\r6?",
+  "\r6ay",
+  "\r6r",
+  "\r6a",
+  "\r6?q",
+  "\r6ayq",
+  "\r6w{down.repeat(8)}\r",
+]
+
+const keypad_keys = "0123456789+-.,*/=\r"
+
+test "every keypad key does what its main key does, on every screen" {
+  before = places[each(0..places.size)]
+  for key in keypad_keys.chars {
+    var main = Game.new(), keypad = Game.new()
+    expect (key, keypad.press(before + on_keypad("{key}"))) == (key, main.press("{before}{key}"))
+    expect keypad.app == main.app
+  }
+}
+
+test "a game is the same whichever of its keys are typed on the keypad" (seed: u64) {
+  var rng = random.new(seed), main = Game.new(), mixed = Game.new()
+  before = places[rng.below(places.size)]
+  expect mixed.press(before) == main.press(before)
+
+  others: List<Text> = ["\r", "\r", "\x7f", "\x7f", down, "r", "w", "s", "a", "y", "?"]
+  for _ in 0..8 {
+    var keys = "", sent = ""
+    for _ in 0..rng.below(4) {
+      key = "{keypad_keys.char_list()[rng.below(keypad_keys.size)]}"
+      keys.add(key)
+      sent.add(if rng.below(3) == 0 { key } else { on_keypad(key) })
+    }
+
+    other = others[rng.below(others.size)]
+    expect mixed.press(sent + other) == main.press(keys + other) and mixed.app == main.app
+  }
+}
