@@ -6,7 +6,7 @@
 ## Rules that must always hold
 1. My lift is exactly what the depth, air and weight on the screen say. Nothing is rounded, and there's no luck.
 2. No air appears or goes missing. Every litre is in the tank, in a bag or vented, and vented air never comes back.
-3. Only Enter takes a turn, and the turn does just what I typed. If it can't be done, I'm told why and nothing changes.
+3. Only Enter takes a turn, and the turn does just what I typed, on the main keys or the keypad. If it can't be done, I'm told why and nothing changes.
 4. A chest never spills if it comes up gently, and never lands if it bolts.
 5. A chain never stretches or makes lift out of nothing, and no chest sinks through the seabed.
 6. Every wreck can be cleared with the tank that I'm given.
@@ -26,7 +26,7 @@
 - Only the plain space counts as a space. A no-break space, like any other character that can't be seen, is shown as `□` and makes the order mistyped.
 - Pasted text goes into the order, and never takes a turn, if the terminal marks it as a paste. Its spaces count as typed ones do, and only the line ends and tabs around it are dropped.
 - Spaces alone aren't something typed, so `r`, `q` and choosing another wreck don't ask about them. Nor does `q` ask about stars alone.
-- Only a small `y` means yes. The question stays open at a click, or at a key that the terminal library doesn't know, such as Menu. Neither does anything.
+- Only a small `y` means yes. The question stays open at a click, or at a key that the game doesn't know, such as the keypad's middle key with Num Lock off. Neither does anything.
 - A chain joins two chests, and a wreck can have several pairs.
 - A tug is the sum on the rules page, which doesn't stop at the surface. So a chest that bolts can tug on a slack chain, and spill a partner that would have landed.
 - A chest on the seabed holds its partner down, but never drags it below the chain's reach.

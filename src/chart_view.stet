@@ -35,7 +35,7 @@ pub fn show(edit app: App) {
   })
 
   status(app)
-  ui.intercept_keys(event => {
+  fields.take_keys(event => {
     edit dial = app.chart.dial(app.chart.highlighted) else return false
     turn_dial(edit dial, event)
   })

@@ -52,7 +52,7 @@ fn show_attempt(attempt: Attempt, replay_frame: FrameNumber, notation: Notation)
 }
 
 fn handle_keys(edit app: App) {
-  ui.intercept_keys(event => {
+  fields.take_keys(event => {
     match event {
       :key(key, mods) => app.apply(command_for(key, mods) else return false)
       :paste(text) => for key in fields.pasted_keys(text).chars { app.apply(typing(key)) }

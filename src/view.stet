@@ -33,6 +33,6 @@ pub fn show(edit app: App) {
 
   if ui.is_pressed(:char('q'), help: "quit") { app.request(:quit) }
   ui.key_help()
-  if app.question is some(question) { question_view.show(app, question) }
+  if app.question is some(question) { question_view.show(edit app, question) }
   if app.has_quit { ui.quit() }
 }
