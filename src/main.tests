@@ -2,6 +2,7 @@
 import sockets { FakeSignals }
 import system { FakeEnv, FakeLog, FakeStdin, FakeStdout }
 import unix { FakeTerminal }
+import extra/tui
 
 with Env = FakeEnv.new(),
   Log = FakeLog.new(),
@@ -35,4 +36,30 @@ test "the terminal is put back after SIGTERM" {
 test "it says so if there's no terminal" {
   Terminal.attached = false
   expect main() == 1 and Log.lines.any(line => line.contains("can't use the terminal"))
+}
+
+// Plays a new game whose input arrives in these pieces, and returns its last screen.
+fn screen_after(pieces: [Text]) -> Text {
+  start = Stdout.out.size
+  for at, piece in pieces { Stdin.after(10ms * (at + 1), piece) }
+  Stdin.after(1m, "\x03")
+  expect main() == 130
+
+  (drawn, _) = Stdout.out[start..].cut_bytes("\x1b[?1049l")  // That puts the terminal back.
+  var pane = tui.Pane.new(80, 24, 0)
+  _ = pane.push(drawn)
+  pane.frame(0).text()
+}
+
+test "a line feed is Enter, unless it comes straight after a carriage return" {
+  run_as_written()
+  screen = screen_after(["\n", "65", each("\n", "\r\n")])
+  expect screen.starts_with("The Rowing Boat") and screen.contains("Turn 2, par 2")
+  expect screen.contains("A  30 kg    5 m")
+}
+
+test "a line feed in a marked paste takes no turn" {
+  run_as_written()
+  screen = screen_after(["\n", "\x1b[200~65\n\x1b[201~"])
+  expect screen.contains("Turn 1, par 2") and screen.contains("▸  +65")
 }
