@@ -1,4 +1,5 @@
 // These tests run the real main on a fake terminal. Time is simulated, so waiting takes no time.
+import random
 import sockets { FakeSignals }
 import system { FakeEnv, FakeLog, FakeStdin, FakeStdout }
 import unix { FakeTerminal }
@@ -62,4 +63,30 @@ test "a line feed in a marked paste takes no turn" {
   run_as_written()
   screen = screen_after(["\n", "\x1b[200~65\n\x1b[201~"])
   expect screen.contains("Turn 1, par 2") and screen.contains("▸  +65")
+}
+
+test "a game is the same however its Enters are sent, and however its input is split" (seed: u64) {
+  run_as_written()
+  (click, wheel) = ("\x1b[<0;8;11M\x1b[<0;8;11m", "\x1b[<64;8;18M")
+  enters: List<Text> = ["\n", "\n", "\n", "\r", "\r", "\x1bOM", "\x1b\r"]
+  others: List<Text> = ["6", "\x1bOu", "\x1b[B", "r", "w", "a", "y", "?", click, wheel]
+  pastes: List<Text> = ["\x1b[200~4\r\x1b[201~", "\x1b[200~\n\n\x1b[201~"]
+
+  // `meant` has a carriage return for each Enter, and no line feed outside a paste.
+  var rng = random.new(seed), sent = "", meant = ""
+  for _ in 0..rng.below(20) {
+    keys = if rng.below(2) == 0 { enters } else { others + pastes }
+    key = keys[rng.below(keys.size)]
+    meant.add(if key != "\n" { key } else if sent.ends_with("\r") { "" } else { "\r" })
+    sent.add(key)
+  }
+
+  pieces = sent.bytes.chunks(1 + rng.below(8)).map(piece => piece.utf8_lossy())
+  expect (sent, screen_after(pieces)) == (sent, screen_after([meant]))
+}
+
+test "Enter can open or close a question, and the line feed after it does nothing" {
+  run_as_written()
+  before = each("\r65\rw\x1b[B", "\r65\r-15r")
+  expect screen_after([before, "\r", "\n"]) == screen_after([before, "\r"])
 }
