@@ -25,6 +25,7 @@
 - Spaces before the number, after it, or between it and its sign don't matter. Any other space makes the order mistyped, as in `6 5`. Backspace takes off the spaces at the end of an order one at a time.
 - Only the plain space counts as a space. A no-break space, like any other character that can't be seen, is shown as `□` and makes the order mistyped.
 - Pasted text goes into the order, and never takes a turn, if the terminal marks it as a paste. Its spaces count as typed ones do, and only the line ends and tabs around it are dropped.
+- A line feed straight after a carriage return does nothing, however long the pause between them, and isn't a reply to a question. After any other key, a click or a paste, it's Enter.
 - Spaces alone aren't something typed, so `r`, `q` and choosing another wreck don't ask about them. Nor does `q` ask about stars alone.
 - Only a small `y` means yes. The question stays open at a click, or at a key that the game doesn't know, such as the keypad's middle key with Num Lock off. Neither does anything.
 - A chain joins two chests, and a wreck can have several pairs.

@@ -28,7 +28,7 @@ Try the first wreck, whose 30 kg chest lies at 10 m. Press Enter to dive. Type `
 | `r`, `w`, `?`, `q` | Restart, choose a wreck, read the rules, quit |
 | Ctrl-C | Quit at once |
 
-The keypad's digits, `+`, `-`, `.`, `,`, `*`, `/` and `=` do what the main keys do, even if the terminal was left in application keypad mode.
+The keypad's digits, `+`, `-`, `.`, `,`, `*`, `/` and `=` do what the main keys do, even if the terminal was left in application keypad mode. A line feed counts as Enter, since that's how tmux passes on the keypad's. But one that comes straight after a carriage return does nothing, so that a terminal which sends both gives one Enter. So inside tmux, if the last key was the main Enter, the keypad's has to be pressed twice.
 
 Only Enter takes a turn. Spaces around a number or its sign don't matter, so `- 15` and `15 -` both vent 15 L, but `6 5` and `32 1/2` have to be corrected. So does a character that can't be seen, which the field shows as `□`.
 
@@ -91,6 +91,7 @@ Whatever you do in the game:
 - That no key at the answer touches your dive, and that a lost dive mentions `a`.
 - How keys become an order, that Enter takes a turn whose orders are good, and that no other key does. Every run of up to five keys from a small set of digits, signs, Space and a decimal point is tried, and so are orders that are partly pasted, every ASCII key, and the usual ways that terminals send Backspace, Enter and the arrows.
 - That the keypad does what the main keys do. Each of its keys is tried on each screen and at each question, and in generated games.
+- That a line feed is Enter unless it follows a carriage return, in generated games that mix the two with clicks and pastes.
 - That `r`, `q` and choosing another wreck ask just when a dive is begun and not lost, on generated dives at each of the eight wrecks. Every ASCII key is tried as a stray key on each screen, and as an answer.
 - That the screen shows the game's numbers. At each of the eight wrecks, generated dives check each bag's row, each chain's slack, the air totals and where the chests are drawn, after every turn.
 - That a character that can't be seen is shown by a mark. Both ends of each of Unicode's ranges of such characters are tried.
@@ -110,4 +111,5 @@ Whatever you do in the game:
 | grounds, pilot | The numbered wrecks, and the search for their answers |
 | entry, attempt, dial, chart, app | The state of the game, and what the player can do to it |
 | log, answer, replay | A turn or an answer as sums, and a turn as moving figures |
-| view, chart_view, dive_view, answer_view, rules_view, question_view, fields, keypad, gauges, sea, styles | The screens and their keys |
+| view, chart_view, dive_view, answer_view, rules_view, question_view, fields, gauges, sea, styles | The screens and their keys |
+| keypad, line_feeds | The keys that the terminal library doesn't read as the game needs |

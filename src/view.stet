@@ -4,12 +4,14 @@ import ./answer_view
 import ./app { App }
 import ./chart_view
 import ./dive_view
+import ./line_feeds
 import ./question_view
 import ./rules_view
 
 // This runs again after every key or timer, so change the state only inside a handler, such as
 // `if ui.is_pressed(…)` or `if ui.every(…)`.
 pub fn show(edit app: App) {
+  line_feeds.ignore_the_rest()
   question_view.take_reply(edit app)
   if app.is_reading_rules {
     rules_view.show(edit app)

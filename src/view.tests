@@ -5,6 +5,7 @@ import unicode
 import ./dive { Dive }
 import ./grounds { Ground }
 import ./helpers { bar_at, letters, meaning, orders_in, random_turns, single_spaced }
+import ./line_feeds { Translator }
 import ./load { Order }
 import ./log
 import ./wrecks
@@ -12,7 +13,7 @@ import ./wrecks
 const up = "\x1b[A"
 const down = "\x1b[B"
 
-type Game { app: App, session: ui.Session }
+type Game { app: App, session: ui.Session, translator: Translator = Translator {} }
 
 fn Game.new(size: (Int, Int) = (80, 24)) -> Game {
   Game { app: App.new(), session: ui.Session.new(size) }
@@ -27,7 +28,7 @@ fn Game.new_at(wreck: Size) -> Game {
 
 // Types these keys, and returns the text on the screen.
 fn Game.press(edit self, keys: Str) -> Text {
-  @session.send_keys(keys)
+  @session.send_keys(@translator.translate(copy keys.bytes).utf8_lossy())
   frame = @session.render((edit provider) => with ui.View = edit provider { show(edit @app) })
   frame.text()
 }
@@ -290,6 +291,7 @@ test "a mistyped order holds up every bag and the slate, and is selected" {
 }
 
 expect screen_after("\x1b[200~65\n\x1b[201~\r") == screen_after("65\r")
+expect screen_after(pasted("6\n\r\n5")).contains("▸+6□□□5")
 
 test "an order with a space in the middle is refused, and takes no turn" {
   screen = screen_after(each("32 1/2", "60 + 5", "6 5") + "\r")
@@ -331,7 +333,8 @@ test "no key but Enter takes a turn, whether it's typed or pasted" {
     for keys in [key, "\x1b{key}", pasted(key)] {
       var game = Game.new()
       _ = game.press(before + keys)
-      expect (keys, game.app.attempt.dive.log.size) == (keys, if keys == "\r" { 1 } else { 0 })
+      is_enter = keys == "\r" or (keys == "\n" and not before.ends_with("\r"))
+      expect (keys, game.app.attempt.dive.log.size) == (keys, if is_enter { 1 } else { 0 })
     }
   }
 }
@@ -596,6 +599,12 @@ test "every key but y means no, and does nothing else" {
   for key in all_keys() {
     if key == "y" or key == "\x03" { continue }
     _ = game.press(shortcut)
+    if shortcut == "\r" and key == "\n" {
+      // That's one Enter, so it takes another line feed to reply.
+      _ = game.press(key)
+      expect game.is_asking()
+    }
+
     expect (key, game.press(key)) == (key, screen)
     expect game.app == app and not game.session.has_quit()
   }
