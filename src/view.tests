@@ -534,8 +534,7 @@ test "the question says what would be lost" {
     ("65\r-15\rw\r\r\r\r\r4r", "2 turns and what you've typed at The Herring Smack. Press y"),
     ("65\r-15\rw\r\r\rw{up}q", "1 turn at The Herring Smack. Your 3 stars would go too. Press y"),
   )
-  inside_box = screen_after(keys).lines().filter_map(line => line.split_text("│").get(1))
-  expect single_spaced(inside_box.join(" ")).contains(loss)
+  expect question_on(screen_after(keys)).contains(loss)
 }
 
 test "the mouse can't choose another wreck behind the question" {
@@ -858,8 +857,7 @@ test "an answer that was learned in another game costs nothing" {
 
 test "a says its cost, no costs nothing, and yes leaves the stars that were won" {
   var game = Game.new()
-  inside_box = game.press("\r65\r-15a").lines().filter_map(line => line.split_text("│").get(1))
-  expect single_spaced(inside_box.join(" "))
+  expect question_on(game.press("\r65\r-15a"))
     .contains("until you quit, clearing The Rowing Boat would earn one star at most.")
   won = game.press("n\r")
   expect won.contains("★★★  All the gold")
@@ -1159,4 +1157,33 @@ test "a game is the same whichever of its keys are typed on the keypad" (seed: u
     other = others[rng.below(others.size)]
     expect mixed.press(sent + other) == main.press(keys + other) and mixed.app == main.app
   }
+}
+
+// What the question on the screen says.
+fn question_on(screen: Str) -> Text {
+  single_spaced(screen.lines().filter_map(line => line.split_text("│").get(1)).join(" "))
+}
+
+const about_three_stars = "Your 3 stars would go. Press y for yes, or any other key for no."
+
+test "a stray q after a clear asks about the stars, on each screen" {
+  var game = Game.new()
+  _ = game.press("\r65\r-15\r")
+  for away in ["", "w", "?"] {
+    before = game.press(away)
+    expect question_on(game.press("q")) == about_three_stars
+    expect game.press("n") == before and not game.session.has_quit()
+  }
+
+  _ = game.press("qy")
+  expect game.session.has_quit()
+}
+
+test "a stray q after a spill asks only if there are stars from before" {
+  var starless = Game.new(), game = Game.new()
+  _ = starless.press("\r85\rq")
+  expect starless.session.has_quit()
+
+  expect game.press("\r65\r-15\rr") == screen_after("")
+  expect question_on(game.press("85\rq")) == about_three_stars
 }
