@@ -43,6 +43,15 @@ pub type App {
     }
   }
 
+  // The game never ends with a star, or a dive that there's something to lose in, unless the player
+  // was being asked about quitting.
+  claim every method {
+    if @has_quit and not old @has_quit and old @question is not some(:leave(:quit)) {
+      not (old @attempt).has_something_to_lose()
+        and every site: Site { ((old @stars).get(site) else 0) == 0 }
+    }
+  }
+
 pub fn App.new() -> App {
   App { chart: Chart.new(), attempt: Attempt.new(wrecks.all[0]) }
 }

@@ -1187,3 +1187,40 @@ test "a stray q after a spill asks only if there are stars from before" {
   expect game.press("\r65\r-15\rr") == screen_after("")
   expect question_on(game.press("85\rq")) == about_three_stars
 }
+
+test "q asks just when there's a star or a dive to lose, and says which" (seed: u64) {
+  var rng = random.new(seed), game = Game.new(), stars = 0
+
+  // Each of these dives is at another wreck, and is cleared for the stars that it shows.
+  for row in rng.sample(List.filled_by(12, at => at), rng.below(3)) {
+    _ = game.press("\x1b[H{down.repeat(row)}\r")
+    for keys in [[""][..], ["ss"], ["ay", escape]][rng.below(3)] { _ = game.press(keys) }
+    stars += game.play(copy game.app.attempt.wreck.plan).count("★")
+    _ = game.press("w")
+  }
+
+  // The last dive is left, not begun, typed in, under way, spilled or past lifting.
+  dives: List<(Text, Text)> = [
+    ("", ""),
+    ("\x1b[H\r", ""),
+    ("\x1b[H\r6", "what you've typed"),
+    ("\x1b[H\r65\r", "1 turn"),
+    ("\x1b[H\r85\r", ""),
+    ("\x1b[H\r50\r-50\r5", ""),
+  ]
+  (dive, loss) = dives[rng.below(dives.size)]
+  away = if dive.is_empty() { ["", "?"][..] } else { ["", "?", "w", "w?", "ay", "ay?"] }
+  before = game.press(dive + away[rng.below(away.size)])
+  app = copy game.app
+
+  question = question_on(game.press("q"))
+  expect game.session.has_quit() == (stars == 0 and loss.is_empty())
+  if game.session.has_quit() { return }
+
+  expect question.contains("Your {stars} star") == (stars > 0)
+  expect question.contains("You would lose {loss}") == not loss.is_empty()
+  expect question.contains("The Rowing Boat") == not loss.is_empty()
+  expect game.press("n") == before and game.app == app
+  _ = game.press("qy")
+  expect game.session.has_quit()
+}
