@@ -11,7 +11,7 @@
 5. A chain never stretches or makes lift out of nothing, and no chest sinks through the seabed.
 6. Every wreck can be cleared with the tank that I'm given.
 7. The dive log shows the sums that really moved my chests.
-8. A dive that I've begun and not lost is never restarted, quit by `q` or left for another wreck unless I say yes, and saying no changes nothing.
+8. A dive that I've begun and not lost is never restarted, quit by `q` or left for another wreck unless I say yes. Nor does `q` ever lose a star unless I say yes. Saying no changes nothing.
 9. A ground and a number always give the same wreck, on any machine and whatever I played before.
 10. Every one of the 3,996 numbered wrecks is cleared, in par, by typing the answer that I'm shown.
 11. Once I've seen an answer, no dive at that wreck earns more than one star in that game. Stars already won stay.
@@ -26,7 +26,7 @@
 - Only the plain space counts as a space. A no-break space, like any other character that can't be seen, is shown as `□` and makes the order mistyped.
 - Pasted text goes into the order, and never takes a turn, if the terminal marks it as a paste. Its spaces count as typed ones do, and only the line ends and tabs around it are dropped.
 - A line feed straight after a carriage return does nothing, however long the pause between them, and isn't a reply to a question. After any other key, a click or a paste, it's Enter.
-- Spaces alone aren't something typed, so `r`, `q` and choosing another wreck don't ask about them. Nor does `q` ask about stars alone.
+- Spaces alone aren't something typed, so `r`, `q` and choosing another wreck don't ask about them.
 - Only a small `y` means yes. The question stays open at a click, or at a key that the game doesn't know, such as the keypad's middle key with Num Lock off. Neither does anything.
 - A chain joins two chests, and a wreck can have several pairs.
 - A tug is the sum on the rules page, which doesn't stop at the surface. So a chest that bolts can tug on a slack chain, and spill a partner that would have landed.

@@ -32,7 +32,9 @@ The keypad's digits, `+`, `-`, `.`, `,`, `*`, `/` and `=` do what the main keys 
 
 Only Enter takes a turn. Spaces around a number or its sign don't matter, so `- 15` and `15 -` both vent 15 L, but `6 5` and `32 1/2` have to be corrected. So does a character that can't be seen, which the field shows as `□`.
 
-`r`, `q` and choosing another wreck ask first if you've taken a turn or typed something in an order, and `q` does so on every screen. `y` means yes. Any other key, or a paste, means no and does nothing else. They don't ask once the wreck is cleared, a chest has spilled, or you've been warned that a chest is past lifting. Choosing the same wreck goes back to your dive.
+`r`, `q` and choosing another wreck ask first if you've taken a turn or typed something in an order, and `q` does so on every screen. `y` means yes. Any other key, or a paste, means no and does nothing else. They don't ask about a dive once the wreck is cleared, a chest has spilled, or you've been warned that a chest is past lifting. Choosing the same wreck goes back to your dive.
+
+`q` also asks whenever you have a star, at the eight wrecks or in open water, and says how many would go. With no star and no dive to lose, it quits at once.
 
 Clearing a wreck earns a star, with another for doing it within par, and another for not using the slate. While any order can't be read, `s` says what's wrong with it, and doesn't bring the slate out or cost its star.
 
@@ -77,7 +79,8 @@ For any dive and any orders:
 
 Whatever you do in the game:
 - Only confirming your orders moves a dive on. It moves by one turn, and each bag gets the order that was read from its field. If any field can't be read, no turn is taken.
-- If there's something to lose, restarting, quitting and moving to another wreck all ask first, and saying no changes nothing. How the game tells that there's something to lose is only tested.
+- If there's a dive to lose, restarting, quitting and moving to another wreck all ask first, and saying no changes nothing. How the game tells that there's a dive to lose is only tested.
+- Quitting also asks first if any wreck has a star. With no star and no dive to lose, it doesn't ask. Ctrl-C is outside these rules, and always quits at once.
 - The game asks before it first shows a wreck's answer. Once you've seen it, that wreck can gain a first star, but never a second or a third.
 - No wreck's best stars ever fall. Which stars a dive earns is only tested.
 - The slate comes out, and counts as used, only if you ask for it during a dive and every bag's field can be read. Then it always does. It can be put away whatever is typed.
@@ -92,7 +95,7 @@ Whatever you do in the game:
 - How keys become an order, that Enter takes a turn whose orders are good, and that no other key does. Every run of up to five keys from a small set of digits, signs, Space and a decimal point is tried, and so are orders that are partly pasted, every ASCII key, and the usual ways that terminals send Backspace, Enter and the arrows.
 - That the keypad does what the main keys do. Each of its keys is tried on each screen and at each question, and in generated games.
 - That a line feed is Enter unless it follows a carriage return, in generated games that mix the two with clicks and pastes.
-- That `r`, `q` and choosing another wreck ask just when a dive is begun and not lost, on generated dives at each of the eight wrecks. Every ASCII key is tried as a stray key on each screen, and as an answer.
+- That `r`, `q` and choosing another wreck ask just when a dive is begun and not lost, on generated dives at each of the eight wrecks. That `q` also asks about stars, and says how many, in generated games. Every ASCII key is tried as a stray key on each screen, and as an answer.
 - That the screen shows the game's numbers. At each of the eight wrecks, generated dives check each bag's row, each chain's slack, the air totals and where the chests are drawn, after every turn.
 - That a character that can't be seen is shown by a mark. Both ends of each of Unicode's ranges of such characters are tried.
 - The log's text. Generated dives check every word and number of it against the recorded moves, and check its advice by trying the amounts of air.

@@ -80,15 +80,21 @@ fn App.show_dive(edit self) {
   @screen = :dive
 }
 
+// Stars aren't saved, so quitting loses them.
+fn App.would_lose_by(self, exit: Exit) -> Bool {
+  @attempt.has_something_to_lose() or (exit is :quit and @stars.any((_, stars) => stars > 0))
+}
+
 pub fn App.request(edit self, exit: Exit) {
   // If there's something to lose, this only asks.
-  claim if (old @attempt).has_something_to_lose() {
+  spec has_star = not every site: Site { ((old @stars).get(site) else 0) == 0 }
+  claim if (old @attempt).has_something_to_lose() or (exit is :quit and has_star) {
     identical(self, App { ..old self, question: :leave(exit) })
   } else {
     @question == old @question and @has_left_by(exit)
   }
 
-  if @attempt.has_something_to_lose() { @question = :leave(exit) } else { @leave(exit) }
+  if @would_lose_by(exit) { @question = :leave(exit) } else { @leave(exit) }
 }
 
 pub fn App.reply(edit self, is_yes: Bool) {
@@ -100,15 +106,19 @@ pub fn App.reply(edit self, is_yes: Bool) {
     @question is none and @has_left_by(exit)
   }
 
-  if @question.take() is some(question) and is_yes {
+  if @question is some(question) and is_yes {
     match question {
       :leave(exit) => @leave(exit)
       :see_answer => @show_answer()
     }
   }
+
+  @question = none
 }
 
 fn App.leave(edit self, exit: Exit) {
+  proved require @question == :leave(exit) or not @would_lose_by(exit)
+
   match exit {
     :restart => @start_dive(@moored)
     :quit => @has_quit = true

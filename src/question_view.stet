@@ -1,4 +1,4 @@
-// The question that's asked before a dive is thrown away, or an answer is first shown.
+// The question that's asked before a dive or stars are thrown away, or an answer is first shown.
 import extra/term_ui as ui
 import extra/tui { Event }
 import ./app { App, Exit, Question }
@@ -41,16 +41,16 @@ fn cost(app: App, question: Question) -> Text {
 }
 
 fn loss(app: App, exit: Exit) -> Text {
+  stars = app.total_stars()
+  stars_go = "Your {stars.with_noun("star", "stars")} would go"
+  if not app.attempt.has_something_to_lose() { return "{stars_go}." }
+
   var parts = List<Text>()
   turns = app.attempt.dive.log.size
   if turns > 0 { parts.push(turns.with_noun("turn", "turns")) }
   if app.attempt.has_typed_orders() { parts.push("what you've typed") }
 
   var text = "You would lose {parts.join(" and ")} at {app.attempt.wreck.name}."
-  stars = app.total_stars()
-  if exit is :quit and stars > 0 {
-    text.add(" Your {stars.with_noun("star", "stars")} would go too.")
-  }
-
+  if exit is :quit and stars > 0 { text.add(" {stars_go} too.") }
   text
 }

@@ -35,9 +35,10 @@ const topics = [
   Topic { title: "Stars", body: "One for all the gold, one for par, one for not using the slate." },
   Topic {
     title: "Keys",
-    body: "Type litres to add, or - and litres to vent. Arrows choose a bag. Enter goes to the "
-      + "next, or takes the turn after the last. Page Up and Down scroll the log. s shows or hides "
-      + "the slate. If r, q or another wreck would lose a dive, the game asks, and y means yes.",
+    body: "Type litres to add, or -litres to vent. Arrows choose a bag. Enter goes to the next, "
+      + "or takes the turn after the last. Page Up and Down scroll the log. s shows or hides the "
+      + "slate. If r, q or another wreck would lose a dive, or q a star, the game asks, and y means "
+      + "yes.",
   },
   Topic {
     title: "Grounds",

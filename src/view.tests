@@ -443,7 +443,7 @@ test "s says what's wrong with any bag's order, and can still put the slate away
 test "the rules fit on one screen, and the dive is as it was afterward" {
   rules = screen_after("6?5")
   expect rules.contains("Pressure is 1 bar") and rules.contains("scroll the log")
-  expect single_spaced(rules).contains("y means yes.")
+  expect single_spaced(rules).contains("a dive, or q a star, the game asks, and y means yes.")
   expect rules.contains("wrecks 1 to 999") and rules.contains("until you quit.")
   expect rules.contains("d switches them to decimals")
   expect not rules.contains("┃")  // the scroll bar
@@ -517,13 +517,14 @@ const nothing_to_lose: List<Text> = [
   "\r50\r-50\r5",
 ]
 
-test "r and q don't ask when there's nothing to lose" {
+test "r doesn't ask when there's no dive to lose, and q then asks only about stars" {
   var restarted = Game.new(), quit = Game.new()
   keys = nothing_to_lose[each(0..nothing_to_lose.size)]
   expect restarted.press("{keys}r").contains("Turn 1, par") and not restarted.is_asking()
   expect restarted.app.attempt == Game.new_at(restarted.app.chart.highlighted).app.attempt
-  _ = quit.press(keys + each("q", "wq", "?q"))
-  expect quit.session.has_quit()
+  has_stars = quit.press(keys).contains("★")
+  _ = quit.press(each("q", "wq", "?q"))
+  expect quit.session.has_quit() == not has_stars
 }
 
 test "the question says what would be lost" {
@@ -578,6 +579,18 @@ test "no one key loses a dive, on any screen" {
   }
 }
 
+test "no one key loses a star, on any screen" {
+  set_time_limit(120s)
+  var start = Game.new()
+  _ = start.press("\r65\r-15\r" + each("", "w", "?", "ay"))
+  for key in all_keys() {
+    if key == "\x03" { continue }  // Ctrl-C
+    var game = Game { app: start.app, session: ui.Session.new((80, 24)) }
+    _ = game.press(key)
+    expect (key, game.session.has_quit(), game.app.total_stars()) == (key, false, 3)
+  }
+}
+
 test "every key but y means no, and does nothing else" {
   set_time_limit(120s)
 
@@ -589,6 +602,7 @@ test "every key but y means no, and does nothing else" {
     ("\r6?", "q"),
     ("\r\r\r\r\r\r\r500\r\x1b[5~", "a"),
     ("\r6ay", "q"),
+    ("\r65\r-15\r", "q"),
     ("\r65\rd", "r"),
     ("\r65\rw{to_row(:deeps)}41", "\r"),
   )
@@ -609,7 +623,7 @@ test "every key but y means no, and does nothing else" {
   }
 }
 
-test "r, q and another wreck wait for a yes exactly when a dive is begun and not lost" (seed: u64) {
+test "r, q and another wreck wait for a yes exactly when they'd lose something" (seed: u64) {
   wreck = each(0..wrecks.all.size)
   var rng = random.new(seed +% u64(wreck)), game = Game.new_at(wreck), screen = game.press("")
 
@@ -649,8 +663,9 @@ test "r, q and another wreck wait for a yes exactly when a dive is begun and not
   _ = game.press("{typed}{away}")
   before = copy game.app.attempt
   _ = game.press(shortcut)
-  expect game.is_asking() == is_at_stake
-  if is_at_stake {
+  should_ask = is_at_stake or (shortcut == "q" and screen.contains("★"))
+  expect game.is_asking() == should_ask
+  if should_ask {
     expect game.app.attempt == before and not game.session.has_quit()
     _ = game.press("y")
   }
@@ -1126,6 +1141,7 @@ const places: List<Text> = [
   "\r6a",
   "\r6?q",
   "\r6ayq",
+  "\r65\r-15\rq",
   "\r6w{down.repeat(8)}\r",
 ]
 

@@ -35,9 +35,11 @@ pub fn Player.press(edit self, keys: Str, text: Str) {
   }
 }
 
+// There have to be stars, since it says yes to losing them.
 pub fn Player.quit(take self) {
+  @press("q", "would go")
   terminal = Exec.stream(@child, :input) else panic("it has no terminal")
-  terminal.add("q".bytes)
+  terminal.add("y".bytes)
 
   // Read to the end, since it can't end while the terminal's buffer is full.
   while tasks.limit_waits(10s, () => terminal.next()) is not none {}
