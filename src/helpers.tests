@@ -106,3 +106,18 @@ pub fn orders_in(rows: [Text]) -> List<Text> {
     if letters.has(bag) and order.to_int() is not none { Text(order) } else { none }
   })
 }
+
+// What a row of sums has under each heading, and then its outcome. A figure that doesn't end just
+// under its heading comes out cut short or padded.
+pub fn figures_under(headings: Str, row: Str) -> List<Text> {
+  cells = row.replace("┃", "").pad_end(80).char_list().map(cell => "{cell}")
+  var figures = List<Text>(), start = 3
+  for heading in ["order", "air", "÷ bar", "= lift", "- weight", "+ tug", "= spare"] {
+    (before, some(_)) = headings.cut_text(heading) else panic("{headings} has no {heading}")
+    end = before.char_count() + heading.char_count()
+    figures.push(cells[start..end].join("").trim_start())
+    start = end
+  }
+
+  figures + [Text(cells[start..].join("").trim_end())]
+}

@@ -4,7 +4,7 @@ import random
 import unicode
 import ./dive { Dive }
 import ./grounds { Ground }
-import ./helpers { bar_at, letters, meaning, orders_in, random_turns, single_spaced }
+import ./helpers { bar_at, figures_under, letters, meaning, orders_in, random_turns, single_spaced }
 import ./line_feeds { Translator }
 import ./load { Order }
 import ./log
@@ -1239,4 +1239,30 @@ test "q asks just when there's a star or a dive to lose, and says which" (seed: 
   expect game.press("n") == before and game.app == app
   _ = game.press("qy")
   expect game.session.has_quit()
+}
+
+// The figures in the first `count` rows below this title.
+fn table_on(screen: Str, title: Str, count: Size) -> List<List<Text>> {
+  lines = screen.lines()
+  at = lines.find_where(line => line.starts_with("{title} ")) else panic("no {title} in {screen}")
+  lines[at + 1..at + 1 + count].map(row => figures_under(lines[at], row))
+}
+
+test "the long tugs at Tangles 60 stay in their columns" {
+  var game = Game.new()
+  notation = each("", "d")
+  _ = game.press("{to_row(:tangles)}60\r{notation}1000\r4\r")
+  (keys, title) = each(("\r", "Turn 1"), ("s", "Slate"))
+  expect table_on(game.press(keys), title, 3).map(row => row[5..].join("|"))
+    == ["-126 115/126|+43 101/126|  SPILLS", "+126 115/126|+43 101/126|  35→10 m", "0|-69|  rests"]
+}
+
+test "a long turn number doesn't push the headings out of their columns" {
+  set_time_limit(120s)
+  var game = Game.new_at(0)
+  for turn in [99, 100, 1000] {
+    screen = game.press("\r".repeat(turn - game.app.attempt.dive.log.size))
+    expect (turn, table_on(screen, "Turn {turn}", 1)[0].join("|"))
+      == (turn, "0|0|2|0|30|0|-30|  rests")
+  }
 }
