@@ -1,4 +1,4 @@
-import ./helpers { least_draws }
+import ./helpers { largest_tank, least_draws }
 
 // The ticket's table, written out so that a test doesn't share a slip with the code.
 data Limits { chests: (Int, Int), ledges: (Int, Int), par: (Int, Int), chains: (Int, Int) }
@@ -23,7 +23,7 @@ fn chain_count(found: Wreck) -> Int { found.chests.count(chest => chest.chain is
 fn expect_to_suit(ground: Ground, found: Wreck) {
   allowed = limits(ground)
   expect is_within(found.chests.size, allowed.chests) and is_within(found.par(), allowed.par)
-  expect is_within(chain_count(found), allowed.chains)
+  expect is_within(chain_count(found), allowed.chains) and found.tank <= largest_tank
   for at, chest in found.chests {
     expect 20 <= chest.weight <= 120 and is_within(chest.seabed, allowed.ledges)
     expect at == 0 or chest.seabed > found.chests[at - 1].seabed

@@ -7,6 +7,9 @@ import ./load { Chest, Order }
 pub const letters: List<Text> = ["A", "B", "C", "D"]
 const bars: List<Text> = ["1", "1½", "2", "2½", "3", "3½", "4", "4½", "5"]
 
+// No wreck has more air than this, so the log's columns needn't hold the sums for more.
+pub const largest_tank = 2000
+
 pub fn bar_at(metres: Int) -> Text { bars[metres / 5] }
 
 pub fn single_spaced(text: Str) -> Text { text.words().list().join(" ") }

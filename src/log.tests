@@ -1,5 +1,8 @@
+import random
 import ./dive { Dive }
-import ./helpers { bar_at, letters, random_turns, read_force, single_spaced }
+import ./helpers {
+  bar_at, figures_under, largest_tank, letters, random_turns, read_force, single_spaced,
+}
 import ./load { Chest, Load, Order }
 import ./wrecks
 
@@ -262,6 +265,63 @@ test "with decimals, every line says the same, and its columns end in the same p
     for row in after.filter(line => line.tone is :sums) {
       cells = row.text.char_list()
       expect [13, 18, 24, 35, 44, 56, 68].all(end => cells[end - 1] != ' ' and cells[end] == ' ')
+    }
+  }
+}
+
+expect wrecks.all.all(wreck => wreck.tank <= largest_tank)
+
+// A row has to leave the last of 80 columns for the scroll bar.
+fn expect_in_columns(title: Str, moves: [Move], notation: Notation) {
+  written = lines(title, moves, notation)
+  in_water = moves.filter(move => move.before.depth > 0)
+  for at, move in in_water {
+    figures = figures_under(written[0].text, written[at + 1].text)
+    expect (title, figures)
+      == (
+        title,
+        [
+          signed(move.order * kg),
+          "{move.before.air + move.order}",
+          physics.pressure_text(move.before.depth, notation),
+          force.text(move.lift, notation),
+          "{move.before.chest.weight}",
+          force.signed_text(move.tug, notation),
+          force.signed_text(move.spare, notation),
+          "  {outcome(move)}",
+        ],
+      )
+  }
+
+  for line in written {
+    if line.tone is :heading | :sums | :tug { expect line.text.char_count() <= 79 }
+  }
+}
+
+test "each figure ends under its heading, for any orders, ledges and turn" (seed: u64) {
+  var rng = random.new(seed)
+  for upper in 5..=40 by 5 {
+    for lower in upper..=40 by 5 {
+      chain = min(lower - upper + 5 * rng.below(2), 40)
+      var dive = Dive.new(largest_tank, [
+        Chest { weight: 20 + rng.below(101), seabed: upper, chain },
+        Chest { weight: 20 + rng.below(101), seabed: lower },
+      ])
+      for _ in 0..3 {
+        var orders = List<Order>(), stored: Int = dive.stored
+        for load in dive.loads {
+          most = if load.depth == 0 { 0 } else { stored / [1, 4, 16][rng.below(3)] }
+          order = rng.below(load.air + most + 1) - load.air
+          stored -= max(order, 0)
+          orders.push(order)
+        }
+
+        dive.take_turn(orders)
+        title = ["Slate", "Turn 9", "Turn 99", "Turn 999", "Turn 9999"][rng.below(5)]
+        for notation in Notation.all {
+          expect_in_columns(title, dive.log[dive.log.size - 1], notation)
+        }
+      }
     }
   }
 }

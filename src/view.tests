@@ -1266,3 +1266,33 @@ test "a long turn number doesn't push the headings out of their columns" {
       == (turn, "0|0|2|0|30|0|-30|  rests")
   }
 }
+
+// Checks each row of sums that's on the screen with its headings.
+fn expect_lined_up(screen: Str) {
+  var headings = "", rows = 0
+  for line in screen.lines() {
+    if line.contains("= spare") { headings = line }
+    if headings.is_empty() or orders_in([Text(line)]).is_empty() { continue }
+
+    figures = figures_under(headings, line)
+    expect figures[..7].all(figure => not figure.is_empty() and not figure.ends_with(" "))
+    expect figures[7].starts_with("  ") and not figures[7].starts_with("   ")
+    expect ["lands", "SPILLS", "rests", "hangs", " m"].any(end => figures[7].ends_with(end))
+    rows += 1
+  }
+
+  expect rows > 0
+}
+
+test "no row of the slate, the log or the answer slips or wraps at 80 columns" (seed: u64) {
+  var rng = random.new(seed), game = Game.new()
+  _ = game.press("{to_row(each(Ground.all))}{1 + rng.below(999)}\r{"d".repeat(rng.below(2))}")
+  dive = copy game.app.attempt.dive
+  _ = game.press("\r".repeat(3 * dive.loads.size))  // These turns bring out the scroll bar.
+  for _ in dive.loads { _ = game.press("{rng.below(dive.tank / dive.loads.size)}\t") }
+
+  expect_lined_up(game.press("s"))
+  logged = game.press("s{up}\r")
+  expect_lined_up(if logged.contains("Turn 4  ") { logged } else { game.press(page_up) })
+  expect_lined_up(game.press("ay"))
+}
