@@ -17,6 +17,7 @@
 11. Once I've seen an answer, no dive at that wreck earns more than one star in that game. Stars already won stay.
 12. `d` never changes my dive, my typed orders, the selected bag or my stars.
 13. With fractions chosen, every sum is written in whole numbers and fractions, whether or not I've pressed `d` before.
+14. On a terminal 80 columns wide, each row of sums fits on one line, with every figure ending under its heading, up to turn 9,999.
 
 ## Other rules
 - Air is counted in whole litres, as measured at the surface.
@@ -39,6 +40,7 @@
 - Every wreck is open from the start.
 - Par is the length of the wreck's answer. Only where there's a chain may it be possible to beat it.
 - The warning that a chest can't be lifted is never wrong.
+- A spill's reason is a sentence and not a row of sums, so it may run on to a second line.
 - On a terminal under 80 columns wide, the picture is left out.
 - No two numbered wrecks have the same chests and chains. Within a ground, no two have the same weights on the same ledges.
 - Numbers in a row never have the same ledges, and their first chests differ by at least 30 kg.

@@ -99,6 +99,7 @@ Whatever you do in the game:
 - That the screen shows the game's numbers. At each of the eight wrecks, generated dives check each bag's row, each chain's slack, the air totals and where the chests are drawn, after every turn.
 - That a character that can't be seen is shown by a mark. Both ends of each of Unicode's ranges of such characters are tried.
 - The log's text. Generated dives check every word and number of it against the recorded moves, and check its advice by trying the amounts of air.
+- That each figure ends under its heading and each row of sums fits 80 columns, up to turn 9,999. Generated turns use every pair of ledges and as much air as any wreck has, in both notations.
 - That a decimal is exact, for every part of a kilogram, and that the log of a generated dive says the same in both notations, with its columns lined up. That the choice lasts, and that a game with `d` pressed here and there is the same game.
 - How fractions are written, the wording of refusals, the slate's sums, which stars a dive earns and how they're totalled, and that the warning about a chest that's past lifting is shown.
 

@@ -9,7 +9,10 @@ pub type Tone = heading | sums | tug | good | bad
 
 pub data Line { text: Text, tone: Tone }
 
-const column_widths = [5, 4, 5, 10, 8, 11, 11]
+// These hold "Turn 9999", and the longest figures that any wreck's tank can give, such as a tug of
+// "-126 115/126". With its outcome, a row fills all 79 columns that the scroll bar leaves.
+const title_width = 9
+const column_widths = [5, 4, 5, 8, 8, 12, 12]
 
 // `moves` has one move for each load, including those that are already out of the water.
 pub fn lines(title: Str, moves: [Move], notation: Notation) -> List<Line> {
@@ -36,7 +39,7 @@ pub fn lines(title: Str, moves: [Move], notation: Notation) -> List<Line> {
 }
 
 fn row(title: Str, cells: [Text]) -> Text {
-  var text = title.pad_end(7)
+  var text = title.pad_end(title_width)
   for at, cell in cells { text.add(" {cell.pad_start(column_widths[at])}") }
   text
 }

@@ -18,16 +18,16 @@ const chained = [Chest { weight: 30, seabed: 10, chain: 10 }, Chest { weight: 40
 
 test "a turn shows each chest's sums, and why one landed" {
   expect last_turn(apart, [[65, 130], [-15, 10]]) == [
-    "Turn 2  order  air ÷ bar     = lift - weight       + tug     = spare",
-    "  A       -15   50    1½     33 1/3       30           0      +3 1/3  lands",
-    "  B       +10  140     3     46 2/3       36           0     +10 2/3  20→10 m",
+    "Turn 2    order  air ÷ bar   = lift - weight        + tug      = spare",
+    "  A         -15   50    1½   33 1/3       30            0       +3 1/3  lands",
+    "  B         +10  140     3   46 2/3       36            0      +10 2/3  20→10 m",
     "  A lands gently, with 3 1/3 kg to spare.",
   ]
 }
 
 test "a chest that has left the water isn't listed again" {
   expect last_turn(apart, [[200, 0], [0, 0]])[1..]
-    == ["  B         0    0    3½          0       36           0         -36  rests"]
+    == ["  B           0    0    3½        0       36            0          -36  rests"]
 }
 
 test "a runaway shows the air that would have saved it" {
@@ -96,11 +96,11 @@ test "the sum that's printed for a tug comes to the tug that was applied" (fills
 
 test "a turn with two chains names the right chests, and shows which way each is tugged" {
   expect last_turn(wrecks.all[7].chests, [[160, 0, 360, 360]]) == [
-    "Turn 1  order  air ÷ bar     = lift - weight       + tug     = spare",
-    "  A      +160  160    2½         64       48          -6         +10  15→10 m",
-    "  B         0    0    3½          0       32          +6         -26  rests",
-    "  C      +360  360    4½         80       54      -9 1/2     +16 1/2  35→25 m",
-    "  D      +360  360     5         72       75      +9 1/2      +6 1/2  40→35 m",
+    "Turn 1    order  air ÷ bar   = lift - weight        + tug      = spare",
+    "  A        +160  160    2½       64       48           -6          +10  15→10 m",
+    "  B           0    0    3½        0       32           +6          -26  rests",
+    "  C        +360  360    4½       80       54       -9 1/2      +16 1/2  35→25 m",
+    "  D        +360  360     5       72       75       +9 1/2       +6 1/2  40→35 m",
     "  B on the seabed anchors A: 16 - 10 that the chain allows = 6 kg",
     "  C tugs D: (26 - (-3) - 10 for slack) ÷ 2 = 9 1/2 kg",
   ]
@@ -220,9 +220,9 @@ test "careless dives reach everything that the log can say" {
 
 test "decimals keep their columns, signs and brackets, beside what has to stay a fraction" {
   expect last_turn(chained, [[85, 90]], :decimals) == [
-    "Turn 1  order  air ÷ bar     = lift - weight       + tug     = spare",
-    "  A       +85   85     2       42.5       30     -11 1/4      +1 1/4  10→5 m",
-    "  B       +90   90     3         30       40     +11 1/4      +1 1/4  20→15 m",
+    "Turn 1    order  air ÷ bar   = lift - weight        + tug      = spare",
+    "  A         +85   85     2     42.5       30      -11 1/4       +1 1/4  10→5 m",
+    "  B         +90   90     3       30       40      +11 1/4       +1 1/4  20→15 m",
     "  A tugs B: (12.5 - (-10)) ÷ 2 = 11 1/4 kg",
   ]
   expect last_turn(chained, [[59, 270]], :decimals)[3]
@@ -264,7 +264,7 @@ test "with decimals, every line says the same, and its columns end in the same p
       == before.map(line => (line.tone, in_decimals(line.text)))
     for row in after.filter(line => line.tone is :sums) {
       cells = row.text.char_list()
-      expect [13, 18, 24, 35, 44, 56, 68].all(end => cells[end - 1] != ' ' and cells[end] == ' ')
+      expect [15, 20, 26, 35, 44, 57, 70].all(end => cells[end - 1] != ' ' and cells[end] == ' ')
     }
   }
 }

@@ -481,7 +481,7 @@ test "the log scrolls back to the tip, and a new turn returns it to the end" {
   var game = Game.new()
   expect not game.press("\r\r\r\r\r\r\r").contains("At 10 m the water")
   expect game.press("\x1b[5~\x1b[5~").contains("At 10 m the water")
-  expect game.press("\r").contains("Turn 7  order")
+  expect game.press("\r").contains("Turn 7    order")
 }
 
 fn Game.is_asking(edit self) -> Bool { @press("").contains("Press y for yes") }
@@ -887,7 +887,7 @@ test "the answer takes no orders, is only asked about once, and costs the dive t
   var game = Game.new()
   before = game.press("\r65\r-15")
   answer = game.press("ay")
-  expect answer.contains("Turn 2  order") and answer.contains("in 2 turns")
+  expect answer.contains("Turn 2    order") and answer.contains("in 2 turns")
   expect game.press("7\r") == answer and game.press(escape) == before
   expect game.press("a") == answer and game.press(escape) == before
   expect game.press("\r").contains("★☆☆  All the gold")
@@ -1292,6 +1292,8 @@ test "no row of the slate, the log or the answer slips or wraps at 80 columns" (
   for _ in dive.loads { _ = game.press("{rng.below(dive.tank / dive.loads.size)}\t") }
 
   expect_lined_up(game.press("s"))
+
+  // A turn with many reasons pushes its own headings out of sight.
   logged = game.press("s{up}\r")
   expect_lined_up(if logged.contains("Turn 4  ") { logged } else { game.press(page_up) })
   expect_lined_up(game.press("ay"))
