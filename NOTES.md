@@ -1,7 +1,7 @@
 # Notes
 
 ## Open questions about the spec
-- With decimals chosen, how should an amount be written if one figure after the point can't hold it, such as `33 1/3` or `11 1/4`? The ticket for `d` asks for one figure, but rules 1 and 7 forbid rounding: a chest that rises on `+1/90` kg would show `+0.0`. So for now such an amount stays a fraction. If `33.3` is wanted, those two rules have to change. `11.25` would break neither, but has two figures.
+None.
 
 ## Rules that must always hold
 1. My lift is exactly what the depth, air and weight on the screen say. Nothing is rounded, and there's no luck.

@@ -36,6 +36,8 @@ Only Enter takes a turn. Spaces around a number or its sign don't matter, so `- 
 
 `q` also asks whenever you have a star, at the eight wrecks or in open water, and says how many would go. With no star and no dive to lose, it quits at once.
 
+The game can't tell a typed word from keys that you meant, so `try` in a dive asks to restart and says yes. Nor can it tell a paste from typing unless the terminal marks it. A marked paste never takes a turn, but the line ends in an unmarked one can.
+
 Clearing a wreck earns a star, with another for doing it within par, and another for not using the slate. While any order can't be read, `s` says what's wrong with it, and doesn't bring the slate out or cost its star.
 
 The game warns you when the whole tank could no longer lift a chest. A dive can be hopeless in other ways, and may then go without a warning.
@@ -88,7 +90,7 @@ Whatever you do in the game:
 
 ## What's only tested
 - Every wreck can be cleared with its tank, in par. A test reads the orders from the answer's text for all 8 and all 3,996, types them, and compares the sums. slow/every_answer.stet does the 3,996 on the built program's screen, in about three minutes.
-- That each of the 3,996 fits its ground, has its own chests, and is unlike the number before it. A checksum pins them all, so that a change to any of them is noticed.
+- That each of the 3,996 fits its ground, has different chests from every other wreck in that ground, and is unlike the number before it. A checksum pins them all, so that a change to any of them is noticed. Wrecks in two grounds can have the same weights on the same ledges, as Shallows 252 and Tangles 250 do.
 - That no dive beats par where there's no chain. Every order on every turn is searched, for each such wreck. With a chain, par may not be the shortest.
 - How keys become a wreck's number, and what its row shows.
 - That no key at the answer touches your dive, and that a lost dive mentions `a`.
