@@ -4,6 +4,7 @@ import sockets { FakeSignals }
 import system { FakeEnv, FakeLog, FakeStdin, FakeStdout }
 import unix { FakeTerminal }
 import extra/tui
+import ./keystrokes { click, ctrl_c, down, on_keypad, pasted, wheel_up, with_alt }
 
 with Env = FakeEnv.new(),
   Log = FakeLog.new(),
@@ -23,7 +24,7 @@ test "q quits, and the terminal is put back" {
 
 test "Ctrl-C quits at once, even at the question, and isn't a success" {
   run_as_written()
-  Stdin.after(1s, each("", "\r65\r", "\r65\rr", "\r65\rq") + "\x03")
+  Stdin.after(1s, each("", "\r65\r", "\r65\rr", "\r65\rq") + ctrl_c)
   expect main() == 130
 }
 
@@ -40,10 +41,10 @@ test "it says so if there's no terminal" {
 }
 
 // Plays a new game whose input arrives in these pieces, and returns its last screen.
-fn screen_after(pieces: [Text]) -> Text {
+fn run_main_on(pieces: [Text]) -> Text {
   start = Stdout.out.size
   for at, piece in pieces { Stdin.after(10ms * (at + 1), piece) }
-  Stdin.after(1m, "\x03")
+  Stdin.after(1m, ctrl_c)
   expect main() == 130
 
   (drawn, _) = Stdout.out[start..].cut_bytes("\x1b[?1049l")  // That puts the terminal back.
@@ -54,23 +55,22 @@ fn screen_after(pieces: [Text]) -> Text {
 
 test "a line feed is Enter, unless it comes straight after a carriage return" {
   run_as_written()
-  screen = screen_after(["\n", "65", each("\n", "\r\n")])
+  screen = run_main_on(["\n", "65", each("\n", "\r\n")])
   expect screen.starts_with("The Rowing Boat") and screen.contains("Turn 2, par 2")
   expect screen.contains("A  30 kg    5 m")
 }
 
 test "a line feed in a marked paste takes no turn" {
   run_as_written()
-  screen = screen_after(["\n", "\x1b[200~65\n\x1b[201~"])
+  screen = run_main_on(["\n", pasted("65\n")])
   expect screen.contains("Turn 1, par 2") and screen.contains("▸  +65")
 }
 
 test "a game is the same however its Enters are sent, and however its input is split" (seed: u64) {
   run_as_written()
-  (click, wheel) = ("\x1b[<0;8;11M\x1b[<0;8;11m", "\x1b[<64;8;18M")
-  enters: List<Text> = ["\n", "\n", "\n", "\r", "\r", "\x1bOM", "\x1b\r"]
-  others: List<Text> = ["6", "\x1bOu", "\x1b[B", "r", "w", "a", "y", "?", click, wheel]
-  pastes: List<Text> = ["\x1b[200~4\r\x1b[201~", "\x1b[200~\n\n\x1b[201~"]
+  enters: List<Text> = ["\n", "\n", "\n", "\r", "\r", on_keypad("\r"), with_alt("\r")]
+  others: List<Text> = ["6", on_keypad("5"), down, "r", "w", "a", "y", "?", click(11), wheel_up(18)]
+  pastes: List<Text> = [pasted("4\r"), pasted("\n\n")]
 
   // `meant` has a carriage return for each Enter, and no line feed outside a paste.
   var rng = random.new(seed), sent = "", meant = ""
@@ -82,11 +82,11 @@ test "a game is the same however its Enters are sent, and however its input is s
   }
 
   pieces = sent.bytes.chunks(1 + rng.below(8)).map(piece => piece.utf8_lossy())
-  expect (sent, screen_after(pieces)) == (sent, screen_after([meant]))
+  expect (sent, run_main_on(pieces)) == (sent, run_main_on([meant]))
 }
 
 test "Enter can open or close a question, and the line feed after it does nothing" {
   run_as_written()
-  before = each("\r65\rw\x1b[B", "\r65\r-15r")
-  expect screen_after([before, "\r", "\n"]) == screen_after([before, "\r"])
+  before = each("\r65\rw{down}", "\r65\r-15r")
+  expect run_main_on([before, "\r", "\n"]) == run_main_on([before, "\r"])
 }

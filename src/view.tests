@@ -1,57 +1,22 @@
-// A Session runs the view with no terminal.
-
 import random
 import unicode
 import ./dive { Dive }
+import ./game { Game, gauges_on, has_line, question_on, row_of, screen_after }
 import ./grounds { Ground }
 import ./helpers { bar_at, figures_under, letters, meaning, orders_in, random_turns, single_spaced }
-import ./line_feeds { Translator }
+import ./keystrokes {
+  all_keys, backspace, click, ctrl_c, ctrl_h, ctrl_z, down, escape, home, left, on_keypad, page_up,
+  pasted, right, shift_tab, to_row, up, wheel_down, wheel_up, with_alt,
+}
 import ./load { Order }
 import ./log
 import ./wrecks
-
-const up = "\x1b[A"
-const down = "\x1b[B"
-
-type Game { app: App, session: ui.Session, translator: Translator = Translator {} }
-
-fn Game.new(size: (Int, Int) = (80, 24)) -> Game {
-  Game { app: App.new(), session: ui.Session.new(size) }
-}
-
-// A game in which the dive at this wreck has just been opened.
-fn Game.new_at(wreck: Size) -> Game {
-  var game = Game.new()
-  _ = game.press("{down.repeat(wreck)}\r")
-  game
-}
-
-// Types these keys, and returns the text on the screen.
-fn Game.press(edit self, keys: Str) -> Text {
-  @session.send_keys(@translator.translate(copy keys.bytes).utf8_lossy())
-  frame = @session.render((edit provider) => with ui.View = edit provider { show(edit @app) })
-  frame.text()
-}
-
-// The screen after these keys are typed at the first wreck.
-fn screen_after(keys: Str) -> Text {
-  var game = Game.new()
-  game.press("\r{keys}")
-}
-
-fn pasted(text: Str) -> Text { "\x1b[200~{text}\x1b[201~" }
 
 test "a dive shows everything that the lift depends on, and where the air is" {
   screen = screen_after("65\r-1")
   expect screen.contains("A  30 kg    5 m  1½   65 L ▸   -1")
   expect screen.contains("tank 35 L  bags 65  vented 0")
   expect screen.contains("Turn 2, par 2")
-}
-
-// The rows beside the picture on an 80 by 24 screen, without the blank ones.
-fn gauges_on(screen: Str) -> List<Text> {
-  rows = screen.lines()[1..13].map(row => row.pad_end(80).char_list()[45..].map(cell => "{cell}"))
-  rows.map(cells => single_spaced(cells.join(""))).filter(row => not row.is_empty())
 }
 
 // The rows for the bags and the chains. `fields` has what each bag's order should look like.
@@ -93,8 +58,7 @@ fn expect_gauges(screen: Str, dive: Dive, fields: [Text]) {
 
 // Types the turns, and checks the screen against a dive that's given the same orders directly.
 fn play_and_compare(wreck: Size, turns: [List<Order>]) {
-  var game = Game.new(), dive = wrecks.all[wreck].start_dive()
-  var screen = game.press("{down.repeat(wreck)}\r")
+  var game = Game.new_at(wreck), dive = wrecks.all[wreck].start_dive(), screen = game.press("")
   for orders in turns {
     var fields = List.filled(orders.size, Text())
     for at, order in orders {
@@ -140,8 +104,7 @@ test "a landing and a spill are both logged" {
 
 test "the screen has the latest turn's log, and the slate had the same sums" (seed: u64) {
   wreck = each(0..wrecks.all.size)
-  var game = Game.new((80, 40)), dive = wrecks.all[wreck].start_dive()
-  _ = game.press("{down.repeat(wreck)}\r")
+  var game = Game.new_at(wreck, (80, 40)), dive = wrecks.all[wreck].start_dive()
   for turn, orders in random_turns(dive, seed) {
     for at, order in orders {
       if dive.loads[at].depth > 0 { _ = game.press("{order}\t") }
@@ -163,23 +126,23 @@ test "an earlier turn keeps its own sums on the screen" {
 
 test "a refusal is shown until the next key" {
   expect screen_after("500\r").contains("the tank has only 100 L")
-  expect not screen_after("500\r\x7f").contains("the tank has only")
+  expect not screen_after("500\r{backspace}").contains("the tank has only")
 }
 
 test "each key that chooses a bag goes its own way" {
-  (back, on) = (each(up, "\x1b[D", "\x1b[Z"), each(down, "\x1b[C", "\t", "\r"))
-  var game = Game.new()
-  _ = game.press("{down}{down}\r1{on}2{back}{back}3\r")
+  (back, on) = (each(up, left, shift_tab), each(down, right, "\t", "\r"))
+  var game = Game.new_at(2)
+  _ = game.press("1{on}2{back}{back}3\r")
   expect game.app.attempt.dive.loads.map(load => load.air) == [1, 2, 3]
 }
 
 test "a plus takes back a minus, and a key with Alt isn't part of an order" {
   expect screen_after("-65+\r") == screen_after("65\r")
-  expect screen_after("6\x1b5") == screen_after("6")
+  expect screen_after("6{with_alt("5")}") == screen_after("6")
 }
 
 test "Backspace corrects an order on a terminal that sends it as Ctrl-H" {
-  expect screen_after("7\x0865\r").contains("tank 35 L  bags 65  vented 0")
+  expect screen_after("7{ctrl_h}65\r").contains("tank 35 L  bags 65  vented 0")
 }
 
 // The keys in README.md that terminals send in more than one way, with the usual way first.
@@ -209,33 +172,33 @@ test "the chart gives each wreck's own chests, chains, depth, tank and par" {
 }
 
 test "a decimal point isn't dropped, and the turn waits until it's taken off" {
-  var game = Game.new()
+  var game = Game.new_at(0)
   (next, field) = each(("", "▸ +6.5"), ("\r", "▸ +6.5"), (" ", "▸+6.5"))
-  refused = game.press("\r6.5{next}")
+  refused = game.press("6.5{next}")
   expect refused.contains("A  30 kg   10 m   2    0 L {field}")
     and refused.contains("Turn 1, par 2")
   expect refused.contains("Bag A takes one whole number of litres.")
-  expect game.press("\x7f".repeat(2 + next.count(" ")) + "\r")
+  expect game.press(backspace.repeat(2 + next.count(" ")) + "\r")
     .contains("tank 94 L  bags 6  vented 0")
 }
 
 test "no other slip is turned into an order either" {
-  keys = each("6,5", "6/2", "6½", "6+5", "6*5", "6O", "−5", "\x1b[200~6.5\x1b[201~")
+  keys = each("6,5", "6/2", "6½", "6+5", "6*5", "6O", "−5", pasted("6.5"))
   screen = screen_after("{keys}\r")
   expect screen.contains("Turn 1, par 2") and screen.contains("one whole number of litres")
 }
 
 test "a sign with no litres holds up the turn, and the order can then be finished" {
-  var game = Game.new()
-  refused = game.press("\r65\r{each("-", "+")}{each(" \r", "\r")}")
+  var game = Game.new_at(0)
+  refused = game.press("65\r{each("-", "+")}{each(" \r", "\r")}")
   expect refused.contains("A  30 kg    5 m  1½   65 L") and not refused.contains("SPILLS")
   expect refused.contains("Bag A has a sign but no litres.")
   expect game.press("-15\r").contains("★★★  All the gold")
 }
 
 test "a fifth digit doesn't leave an order for the first four" {
-  var game = Game.new()
-  screen = game.press("{down.repeat(5)}\r12345\r\r\r")
+  var game = Game.new_at(5)
+  screen = game.press("12345\r\r\r")
   expect screen.contains("tank 1260 L") and screen.contains("No tank holds that much.")
   expect screen.contains("▸+12345")
 }
@@ -246,16 +209,16 @@ test "a mistyped order is shown whole if its row has room, or else by its end" {
 }
 
 test "a zero-width space is refused, and shown by a mark that Backspace takes off" {
-  var game = Game.new()
-  refused = game.press("\r{pasted("65\u{200b}")}\r")
+  var game = Game.new_at(0)
+  refused = game.press("{pasted("65\u{200b}")}\r")
   expect refused.contains("Turn 1, par 2") and refused.contains("▸ +65□")
-  expect game.press("\x7f\r").contains("A  30 kg    5 m")
+  expect game.press("{backspace}\r").contains("A  30 kg    5 m")
 }
 
 // Pastes this character between two digits, and returns the field that's then drawn.
 fn Game.field_with(edit self, key: Char) -> Text {
   row = @press(pasted("6{key}5")).lines()[2]
-  _ = @press("\x7f\x7f\x7f")
+  _ = @press(backspace.repeat(3))
   (row.cut_text("▸").1 else "").trim()
 }
 
@@ -284,13 +247,13 @@ test "wide characters don't push a mark off the row" {
 }
 
 test "a mistyped order holds up every bag and the slate, and is selected" {
-  var game = Game.new()
-  screen = game.press("{down}\rs1.5\r45\r")
+  var game = Game.new_at(1)
+  screen = game.press("s1.5\r45\r")
   expect screen.contains("0 L    +45") and screen.contains("0 L ▸ +1.5")
   expect screen.contains("Slate: Bag A takes one whole") and screen.contains("tank 200 L")
 }
 
-expect screen_after("\x1b[200~65\n\x1b[201~\r") == screen_after("65\r")
+expect screen_after(pasted("65\n") + "\r") == screen_after("65\r")
 expect screen_after(pasted("6\n\r\n5")).contains("▸+6□□□5")
 
 test "an order with a space in the middle is refused, and takes no turn" {
@@ -300,8 +263,8 @@ test "an order with a space in the middle is refused, and takes no turn" {
 }
 
 test "a space after the number, or beside its sign, waits for Enter and changes nothing" {
-  var game = Game.new()
-  expect game.press("\r65 ").contains("Turn 1, par 2")
+  var game = Game.new_at(0)
+  expect game.press("65 ").contains("Turn 1, par 2")
   risen = game.press("\r")
   expect risen.contains("A  30 kg    5 m") and risen.contains("tank 35 L")
   landed = game.press(each("- 15", "15 -") + "\r")
@@ -309,8 +272,8 @@ test "a space after the number, or beside its sign, waits for Enter and changes 
 }
 
 test "Space doesn't take the turn after the last of several bags" {
-  var game = Game.new()
-  expect game.press("{down}\r42\r123  ").contains("Turn 1, par 3")
+  var game = Game.new_at(1)
+  expect game.press("42\r123  ").contains("Turn 1, par 3")
   screen = game.press("\r")
   expect screen.contains("A  20 kg    5 m") and screen.contains("B  40 kg   15 m")
   expect screen.contains("tank 35 L")
@@ -330,7 +293,7 @@ test "no key but Enter takes a turn, whether it's typed or pasted" {
   before = each("\r", "\r65", "{down}\r42\r123")
   for code in 0..128 {
     key = "{Char(u8(code))}"
-    for keys in [key, "\x1b{key}", pasted(key)] {
+    for keys in [key, with_alt(key), pasted(key)] {
       var game = Game.new()
       _ = game.press(before + keys)
       is_enter = keys == "\r" or (keys == "\n" and not before.ends_with("\r"))
@@ -340,7 +303,7 @@ test "no key but Enter takes a turn, whether it's typed or pasted" {
 }
 
 test "the turn is what the keys spell, whichever of them are pasted" (seed: u64) {
-  var rng = random.new(seed), game = Game.new(), spelled = "", keys = ""
+  var rng = random.new(seed), game = Game.new_at(0), spelled = "", keys = ""
   for _ in 0..rng.below(4) {
     var piece = ""
     for _ in 0..=rng.below(3) { piece.add(["1", "2", " ", " ", "-", "+", "/"][rng.below(7)]) }
@@ -349,7 +312,7 @@ test "the turn is what the keys spell, whichever of them are pasted" (seed: u64)
   }
 
   // The bag has 65 L to vent, and the tank has 35 L to add.
-  _ = game.press("\r65\r{keys}\r")
+  _ = game.press("65\r{keys}\r")
   expected: List<Int> = if meaning(spelled) is some(order) and -65 <= order <= 35 {
     [65, order]
   } else {
@@ -375,14 +338,7 @@ test "every wreck can be cleared from the keyboard, for all the stars" {
   var game = Game.new()
   for wreck in wrecks.all {
     expect game.press("\r").contains(wreck.name)
-    for orders in wreck.plan {
-      loads = game.app.attempt.dive.loads
-      for at, order in orders {
-        if loads[at].fate is :in_water { _ = game.press("{order}\r") }
-      }
-    }
-
-    expect game.press("").contains("All the gold is aboard")
+    expect game.play(wreck.plan).contains("All the gold is aboard")
     _ = game.press("w")
   }
 
@@ -390,8 +346,8 @@ test "every wreck can be cleared from the keyboard, for all the stars" {
 }
 
 test "a slow dive earns less, and a worse dive doesn't take a star away" {
-  var game = Game.new()
-  expect game.press("\r\r65\r-15\r").contains("★★☆  All the gold")
+  var game = Game.new_at(0)
+  expect game.press("\r65\r-15\r").contains("★★☆  All the gold")
   expect game.press("r99\r").contains("Some of the gold is lost")
   expect game.press("w").contains("2 of 24 stars")
 }
@@ -409,21 +365,21 @@ test "the player is told when there's too little air left" {
 }
 
 test "the slate does the sums before the turn is taken, at the cost of a star" {
-  var game = Game.new()
-  forecast = game.press("\r65\rs")
+  var game = Game.new_at(0)
+  forecast = game.press("65\rs")
   expect forecast.contains("+13 1/3  SPILLS") and forecast.contains("Turn 2, par 2")
   expect game.press("-99").contains("Slate: Bag A has only 65 L to vent.")
-  expect game.press("\x7f\x7f15").contains("+3 1/3  lands")
+  expect game.press("{backspace}{backspace}15").contains("+3 1/3  lands")
   expect game.press("s\r").contains("★★☆  All the gold")
 }
 
 test "the s in a mistyped order doesn't bring the slate out, or cost its star" {
-  var game = Game.new()
-  screen = game.press("\r65\r-15litres")
+  var game = Game.new_at(0)
+  screen = game.press("65\r-15litres")
   expect screen.contains("Turn 2, par 2") and screen.contains("A  30 kg    5 m  1½   65 L")
   expect screen.contains("▸-15lit")
   expect not screen.contains("Slate") and screen.contains("Bag A takes one whole number")
-  expect game.press("\x7f\x7f\x7f\r").contains("★★★  All the gold")
+  expect game.press("{backspace.repeat(3)}\r").contains("★★★  All the gold")
 }
 
 test "s says what's wrong with any bag's order, and can still put the slate away" {
@@ -447,7 +403,8 @@ test "the rules fit on one screen, and the dive is as it was afterward" {
   expect rules.contains("wrecks 1 to 999") and rules.contains("until you quit.")
   expect rules.contains("d switches them to decimals")
   expect not rules.contains("┃")  // the scroll bar
-  expect screen_after("6?5?") == screen_after("6") and screen_after("6?\x1b") == screen_after("6")
+  expect screen_after("6?5?") == screen_after("6")
+    and screen_after("6?{escape}") == screen_after("6")
 }
 
 test "no keys or clicks upset the game" (choices: List<u8>) {
@@ -458,7 +415,7 @@ test "no keys or clicks upset the game" (choices: List<u8>) {
     if choice < 128 {
       game.session.send_event(events[choice % events.size])
     } else {
-      game.session.send_keys(["1", "5", "90", "-", " ", "\r", "\t", "\x7f", "y"][choice % 9])
+      game.session.send_keys(["1", "5", "90", "-", " ", "\r", "\t", backspace, "y"][choice % 9])
     }
 
     expect game.press("").contains("quit") or game.is_asking()
@@ -466,8 +423,8 @@ test "no keys or clicks upset the game" (choices: List<u8>) {
 }
 
 test "a turn is played back in the picture, and then the screen is still" {
-  var game = Game.new()
-  expect game.press("\r65\r").lines().any(line => line.starts_with("10 m") and line.contains("[A]"))
+  var game = Game.new_at(0)
+  expect game.press("65\r").lines().any(line => line.starts_with("10 m") and line.contains("[A]"))
   for _ in 0..20 {
     game.session.advance(70ms)
     _ = game.press("")
@@ -478,17 +435,15 @@ test "a turn is played back in the picture, and then the screen is still" {
 }
 
 test "the log scrolls back to the tip, and a new turn returns it to the end" {
-  var game = Game.new()
-  expect not game.press("\r\r\r\r\r\r\r").contains("At 10 m the water")
-  expect game.press("\x1b[5~\x1b[5~").contains("At 10 m the water")
+  var game = Game.new_at(0)
+  expect not game.press("\r\r\r\r\r\r").contains("At 10 m the water")
+  expect game.press("{page_up}{page_up}").contains("At 10 m the water")
   expect game.press("\r").contains("Turn 7    order")
 }
 
-fn Game.is_asking(edit self) -> Bool { @press("").contains("Press y for yes") }
-
 test "r asks before it restarts a dive, and only a typed y means yes" {
-  var game = Game.new()
-  before = game.press("\r65\r-15")
+  var game = Game.new_at(0)
+  before = game.press("65\r-15")
   for no in [Text("\r"), pasted("y")] {
     expect game.press("r").contains("Turn 2, par 2") and game.is_asking()
     expect game.press(no) == before
@@ -498,9 +453,9 @@ test "r asks before it restarts a dive, and only a typed y means yes" {
 }
 
 test "q asks while a dive is kept behind the chart or the rules" {
-  var game = Game.new()
+  var game = Game.new_at(0)
   (away, back) = each(("w", "\r"), ("?", "?"))
-  _ = game.press("\r65\r{away}q")
+  _ = game.press("65\r{away}q")
   expect not game.session.has_quit() and game.is_asking()
   expect game.press("n{back}").contains("Turn 2, par 2") and not game.session.has_quit()
   _ = game.press("qy")
@@ -510,7 +465,7 @@ test "q asks while a dive is kept behind the chart or the rules" {
 // Nothing begun, a cleared wreck, a spill, a spill with a chest still down, and the warning.
 const nothing_to_lose: List<Text> = [
   "\r",
-  "\r 6\x7f",
+  "\r 6{backspace}",
   "\r65\r-15\r",
   "\r65\r\r",
   "{down}\r99\r\r5",
@@ -539,11 +494,10 @@ test "the question says what would be lost" {
 }
 
 test "the mouse can't choose another wreck behind the question" {
-  var game = Game.new()
-  before = game.press("\r65\rw")
-  (click, wheel) = ("\x1b[<0;8;11M\x1b[<0;8;11m", "\x1b[<65;8;11M")
-  expect game.press("q{click}{wheel}n") == before and game.app.chart.highlighted == 0
-  _ = game.press(click)
+  var game = Game.new_at(0)
+  before = game.press("65\rw")
+  expect game.press("q{click(11)}{wheel_down(11)}n") == before and game.app.chart.highlighted == 0
+  _ = game.press(click(11))
   expect game.app.chart.highlighted == 2
 }
 
@@ -553,24 +507,11 @@ test "q alone ends a new game" {
   expect game.session.has_quit()
 }
 
-// Every ASCII key by itself, with Alt and pasted, some other keys, and an empty paste.
-fn all_keys() -> List<Text> {
-  var keys: List<Text> = [up, down, "\x1b[Z", "\x1b[5~", "\x1b[6~", "\x1b[3~", "\x1bOP", "é"]
-  keys.push(pasted(""))
-  for code in 0..128 {
-    key = "{Char(u8(code))}"
-    keys.extend([key, pasted(key)])
-    if key != "\x1b" { keys.push("\x1b{key}") }  // Two escapes are two keys.
-  }
-
-  keys
-}
-
 test "no one key loses a dive, on any screen" {
   set_time_limit(120s)
   before = "\r65\r-15" + each("", "w", "?", "w{down}", "ay")
   for key in all_keys() {
-    if key == "\x03" { continue }  // Ctrl-C
+    if key == ctrl_c { continue }
     var game = Game.new()
     _ = game.press(before + key)
     attempt = game.app.attempt
@@ -581,11 +522,11 @@ test "no one key loses a dive, on any screen" {
 
 test "no one key loses a star, on any screen" {
   set_time_limit(120s)
-  var start = Game.new()
-  _ = start.press("\r65\r-15\r" + each("", "w", "?", "ay"))
+  var start = Game.new_at(0)
+  _ = start.press("65\r-15\r" + each("", "w", "?", "ay"))
   for key in all_keys() {
-    if key == "\x03" { continue }  // Ctrl-C
-    var game = Game { app: start.app, session: ui.Session.new((80, 24)) }
+    if key == ctrl_c { continue }
+    var game = Game { ..Game.new(), app: start.app }
     _ = game.press(key)
     expect (key, game.session.has_quit(), game.app.total_stars()) == (key, false, 3)
   }
@@ -596,11 +537,11 @@ test "every key but y means no, and does nothing else" {
 
   // The first has a refusal on the screen, and its log is scrolled back.
   (before, shortcut) = each(
-    ("\r\r\r\r\r\r\r500\r\x1b[5~", "r"),
+    ("\r\r\r\r\r\r\r500\r{page_up}", "r"),
     ("\r65\rs-15", "q"),
     ("\r65\rw{down}", "q"),
     ("\r6?", "q"),
-    ("\r\r\r\r\r\r\r500\r\x1b[5~", "a"),
+    ("\r\r\r\r\r\r\r500\r{page_up}", "a"),
     ("\r6ay", "q"),
     ("\r65\r-15\r", "q"),
     ("\r65\rd", "r"),
@@ -610,7 +551,7 @@ test "every key but y means no, and does nothing else" {
   screen = game.press(before)
   app = copy game.app
   for key in all_keys() {
-    if key == "y" or key == "\x03" { continue }
+    if key == "y" or key == ctrl_c { continue }
     _ = game.press(shortcut)
     if shortcut == "\r" and key == "\n" {
       // That's one Enter, so it takes another line feed to reply.
@@ -625,7 +566,7 @@ test "every key but y means no, and does nothing else" {
 
 test "r, q and another wreck wait for a yes exactly when they'd lose something" (seed: u64) {
   wreck = each(0..wrecks.all.size)
-  var rng = random.new(seed +% u64(wreck)), game = Game.new_at(wreck), screen = game.press("")
+  var rng = random.new(seed +% u64(wreck)), game = Game.new_at(wreck)
 
   // A careless dive is soon lost, so half of these follow the wreck's plan.
   whole = if rng.below(2) == 0 {
@@ -635,12 +576,7 @@ test "r, q and another wreck wait for a yes exactly when they'd lose something" 
   }
 
   turns = whole.first_items(rng.below(min(whole.size, 6) + 1))
-  for orders in turns {
-    loads = copy game.app.attempt.dive.loads
-    for at, order in orders {
-      if loads[at].depth > 0 { screen = game.press("{order}\r") }
-    }
-  }
+  screen = game.play(turns)
 
   // What's at stake is read from the screen, as the player would.
   has_ended =
@@ -676,30 +612,6 @@ test "r, q and another wreck wait for a yes exactly when they'd lose something" 
     expect game.press("").contains("Turn 1, par")
       and game.app.attempt.wreck.name != wrecks.all[wreck].name
   }
-}
-
-const left = "\x1b[D"
-const right = "\x1b[C"
-
-// The keys that go from the top of the list to a ground's row.
-fn to_row(ground: Ground) -> Text { down.repeat(8 + Int(ground)) }
-
-// A ground's row in the list.
-fn row_of(screen: Str, ground: Ground) -> Text {
-  rows = screen.lines().map(line => single_spaced(line))
-  rows.first_where(row => row.starts_with(ground.title)) else panic("no row in {screen}")
-}
-
-// Types each turn's orders for the bags that are in the water, and returns the screen.
-fn Game.play(edit self, turns: [List<Order>]) -> Text {
-  for orders in turns {
-    loads = copy @app.attempt.dive.loads
-    for at, order in orders {
-      if loads[at].depth > 0 { _ = @press("{order}\r") }
-    }
-  }
-
-  @press("")
 }
 
 test "the whole list fits, with the grounds after the eight wrecks, each at its first" {
@@ -740,7 +652,7 @@ test "1000 is refused and stays, and Backspace makes it 100" {
   refused = game.press("{to_row(:shallows)}1000\r")
   expect row_of(refused, :shallows) == "Shallows 1000 - - - - - -"
   expect refused.contains("The wrecks are numbered 1 to 999.")
-  expect not game.press(each("\x7f", "\x08")).contains("numbered 1 to 999")
+  expect not game.press(each(backspace, ctrl_h)).contains("numbered 1 to 999")
   expect game.press("\r").starts_with("Shallows 100 ")
 }
 
@@ -749,7 +661,7 @@ test "a bad number is refused, and leaving its row brings back the one from befo
     (Text("0"), "0"),
     (Text("4.5"), "4.5"),
     (Text("4w5"), "4w5"),
-    (Text("\x7f"), "-"),
+    (Text(backspace), "-"),
     (pasted("4q\u{200b}\n"), "4q□"),
     (pasted("123456789012345"), "…456789012345"),
   )
@@ -772,7 +684,7 @@ test "leaving a row or diving keeps a good number, and the next digit replaces i
 test "the rules and q still work on a ground's row, and keys do nothing on a named wreck's" {
   var game = Game.new()
   top = game.press("")
-  expect game.press("5{right}\x7f") == top
+  expect game.press("5{right}{backspace}") == top
   typing = game.press("{to_row(:tows)}4")
   expect game.press("?").contains("How to lift gold") and game.press("?") == typing
   _ = game.press("q")
@@ -780,8 +692,8 @@ test "the rules and q still work on a ground's row, and keys do nothing on a nam
 }
 
 test "each numbered wreck keeps its own stars, apart from the 24, and q counts both" {
-  var game = Game.new()
-  _ = game.press("\r65\r-15\rw{down.repeat(7)}5\rss")
+  var game = Game.new_at(0)
+  _ = game.press("65\r-15\rw{down.repeat(7)}5\rss")
   expect game.play(grounds.wreck(:shallows, 5).plan).contains("★★☆  All the gold")
   list = game.press("w")
   expect list.contains("3 of 24 stars, and 2 in open water")
@@ -803,24 +715,9 @@ test "another number or wreck asks first, and the same one goes back to the dive
   dive = game.press("{to_row(:shallows)}\r\r")
   expect dive.contains("Turn 2, par")
   expect game.press("w65\r").contains("You would lose 1 turn at Shallows 1.")
-  expect game.press("n\x7f\x7f1\r") == dive
+  expect game.press("n{backspace}{backspace}1\r") == dive
   _ = game.press("w{up}\r")
   expect game.is_asking() and game.press("y") == screen_after("w{down.repeat(7)}\r")
-}
-
-const escape = "\x1b"
-const page_up = "\x1b[5~"
-
-fn Game.is_at_answer(edit self) -> Bool { @press("").contains("This is not your dive.") }
-
-// Scrolls through the answer that's on the screen, and returns its rows.
-fn Game.read_answer(edit self) -> List<Text> {
-  var rows = @press("").lines()[1..22].map(row => single_spaced(row.replace("┃", "")))
-  while not rows.any(row => row.starts_with("That clears the wreck")) {
-    rows.push(single_spaced(@press(down).lines()[21].replace("┃", "")))
-  }
-
-  rows.filter(row => not row.is_empty())
 }
 
 fn Game.type_answer(edit self, rows: [Text]) -> Text {
@@ -871,8 +768,8 @@ test "an answer that was learned in another game costs nothing" {
 }
 
 test "a says its cost, no costs nothing, and yes leaves the stars that were won" {
-  var game = Game.new()
-  expect question_on(game.press("\r65\r-15a"))
+  var game = Game.new_at(0)
+  expect question_on(game.press("65\r-15a"))
     .contains("until you quit, clearing The Rowing Boat would earn one star at most.")
   won = game.press("n\r")
   expect won.contains("★★★  All the gold")
@@ -884,8 +781,8 @@ test "a says its cost, no costs nothing, and yes leaves the stars that were won"
 }
 
 test "the answer takes no orders, is only asked about once, and costs the dive that's under way" {
-  var game = Game.new()
-  before = game.press("\r65\r-15")
+  var game = Game.new_at(0)
+  before = game.press("65\r-15")
   answer = game.press("ay")
   expect answer.contains("Turn 2    order") and answer.contains("in 2 turns")
   expect game.press("7\r") == answer and game.press(escape) == before
@@ -898,9 +795,9 @@ test "no key or wheel at the answer touches the dive, its refusal or its log's s
   before = game.press(each("\r\r\r\r\r\r\r500\r{page_up}", "{to_row(:tows)}2\r\r\r\r\r7\ts"))
   attempt = copy game.app.attempt
   _ = game.press("ay")
-  for key in all_keys() + ["\x1b[<64;8;18M", "\x1b[<65;8;18M", "\x1b[<65;8;18M"] {
+  for key in all_keys() + [wheel_up(18), wheel_down(18), wheel_down(18)] {
     // Ctrl-C quits, and Ctrl-Z suspends, which a Session doesn't come back from.
-    if not ["\x03", "\x1a", "q", "?", escape].has(key) { _ = game.press(key) }
+    if not [ctrl_c, ctrl_z, "q", "?", escape].has(key) { _ = game.press(key) }
   }
 
   // One of those keys was d, so another brings the fractions back.
@@ -925,8 +822,8 @@ test "an answer costs its own wreck's stars after a visit elsewhere, and no othe
 }
 
 test "the rules and q work at the answer" {
-  var game = Game.new()
-  answer = game.press("\r6ay")
+  var game = Game.new_at(0)
+  answer = game.press("6ay")
   expect game.press("?").contains("How to lift gold") and game.press(escape) == answer
   expect game.press("q").contains("Quit the game?") and game.press(escape) == answer
 }
@@ -942,14 +839,9 @@ test "a is mentioned however a dive is lost, and then shows the answer" {
   expect game.press("ay").contains("That clears the wreck")
 }
 
-// Whether one of the screen's lines reads like this, apart from its padding.
-fn has_line(screen: Str, text: Str) -> Bool {
-  screen.lines().any(line => single_spaced(line.replace("┃", "")) == text)
-}
-
 test "d writes a turn that's already in the log in decimals, and again in fractions" {
-  var game = Game.new()
-  before = game.press("\r65\r")
+  var game = Game.new_at(0)
+  before = game.press("65\r")
   expect has_line(before, "A +65 65 2 32 1/2 30 0 +2 1/2 10→5 m")
   expect has_line(game.press("d"), "A +65 65 2 32.5 30 0 +2.5 10→5 m")
   expect game.press("d") == before
@@ -963,9 +855,9 @@ test "decimals cost no star" {
 }
 
 test "the slate and a spill are in decimals too" {
-  var game = Game.new()
-  expect has_line(game.press("\r59sd"), "A +59 59 2 29.5 30 0 -0.5 rests")
-  spilled = game.press("\x7f\x7f85\r")
+  var game = Game.new_at(0)
+  expect has_line(game.press("59sd"), "A +59 59 2 29.5 30 0 -0.5 rests")
+  spilled = game.press("{backspace}{backspace}85\r")
   expect has_line(spilled, "A +85 85 2 42.5 30 0 +12.5 SPILLS")
   expect spilled.contains("A bolts: 12.5 kg to spare is over 10.")
 }
@@ -996,8 +888,8 @@ test "decimals last through a restart and to another wreck, but not to a new gam
 }
 
 test "d isn't typed into an order, and only means no at a question" {
-  var game = Game.new()
-  expect game.press("\r6d5").contains("▸  +65")
+  var game = Game.new_at(0)
+  expect game.press("6d5").contains("▸  +65")
   before = game.press("\r")
   expect game.press("rd") == before and not game.is_asking()
   expect before.contains("Turn 2, par 2") and before.contains("32.5")
@@ -1035,8 +927,8 @@ test "the hints say what d would switch to" {
 }
 
 test "d leaves the picture, the bags' rows, the tip and a refusal as they are" {
-  var game = Game.new()
-  before = game.press("\r65\r500\r").lines()
+  var game = Game.new_at(0)
+  before = game.press("65\r500\r").lines()
   after = game.press("d").lines()
   changed = List.filled_by(23, at => at).filter(at => before[at] != after[at])
   expect changed.map(at => single_spaced(after[at])) == ["A +65 65 2 32.5 30 0 +2.5 10→5 m"]
@@ -1079,33 +971,6 @@ test "a game with d pressed here and there is the same game" (seed: u64) {
   expect switched.press("d".repeat(presses % 2)) == plain.press("")
 }
 
-// The keys as a keypad in application mode sends them.
-fn on_keypad(keys: Str) -> Text {
-  codes = Map.of_pairs([
-    ('0', 'p'),
-    ('1', 'q'),
-    ('2', 'r'),
-    ('3', 's'),
-    ('4', 't'),
-    ('5', 'u'),
-    ('6', 'v'),
-    ('7', 'w'),
-    ('8', 'x'),
-    ('9', 'y'),
-    ('+', 'k'),
-    ('-', 'm'),
-    ('.', 'n'),
-    (',', 'l'),
-    ('*', 'j'),
-    ('/', 'o'),
-    ('=', 'X'),
-    ('\r', 'M'),
-  ])
-  keys.char_list()
-    .map(key => "\x1bO{codes.get(key) else panic("{key} isn't on the keypad")}")
-    .join("")
-}
-
 test "The Rowing Boat can be cleared on the keypad, or with just its minus" {
   screen = screen_after(each(on_keypad("65\r-15\r"), "65\r{on_keypad("-")}15\r"))
   expect orders_in(screen.lines()[13..].map(line => Text(line))) == ["+65", "-15"]
@@ -1130,7 +995,7 @@ test "the keypad types a wreck's number, and means no at a question" {
 // Each screen, and each question over it.
 const places: List<Text> = [
   "",
-  "{down.repeat(8)}4",
+  "{to_row(:shallows)}4",
   "\r",
   "{down}\r4\t",
   "\r65\rs",
@@ -1142,7 +1007,7 @@ const places: List<Text> = [
   "\r6?q",
   "\r6ayq",
   "\r65\r-15\rq",
-  "\r6w{down.repeat(8)}\r",
+  "\r6w{to_row(:shallows)}\r",
 ]
 
 const keypad_keys = "0123456789+-.,*/=\r"
@@ -1161,7 +1026,7 @@ test "a game is the same whichever of its keys are typed on the keypad" (seed: u
   before = places[rng.below(places.size)]
   expect mixed.press(before) == main.press(before)
 
-  others: List<Text> = ["\r", "\r", "\x7f", "\x7f", down, "r", "w", "s", "a", "y", "?"]
+  others: List<Text> = ["\r", "\r", backspace, backspace, down, "r", "w", "s", "a", "y", "?"]
   for _ in 0..8 {
     var keys = "", sent = ""
     for _ in 0..rng.below(4) {
@@ -1175,16 +1040,11 @@ test "a game is the same whichever of its keys are typed on the keypad" (seed: u
   }
 }
 
-// What the question on the screen says.
-fn question_on(screen: Str) -> Text {
-  single_spaced(screen.lines().filter_map(line => line.split_text("│").get(1)).join(" "))
-}
-
 const about_three_stars = "Your 3 stars would go. Press y for yes, or any other key for no."
 
 test "a stray q after a clear asks about the stars, on each screen" {
-  var game = Game.new()
-  _ = game.press("\r65\r-15\r")
+  var game = Game.new_at(0)
+  _ = game.press("65\r-15\r")
   for away in ["", "w", "?"] {
     before = game.press(away)
     expect question_on(game.press("q")) == about_three_stars
@@ -1196,11 +1056,11 @@ test "a stray q after a clear asks about the stars, on each screen" {
 }
 
 test "a stray q after a spill asks only if there are stars from before" {
-  var starless = Game.new(), game = Game.new()
-  _ = starless.press("\r85\rq")
+  var starless = Game.new_at(0), game = Game.new_at(0)
+  _ = starless.press("85\rq")
   expect starless.session.has_quit()
 
-  expect game.press("\r65\r-15\rr") == screen_after("")
+  expect game.press("65\r-15\rr") == screen_after("")
   expect question_on(game.press("85\rq")) == about_three_stars
 }
 
@@ -1209,7 +1069,7 @@ test "q asks just when there's a star or a dive to lose, and says which" (seed: 
 
   // Each of these dives is at another wreck, and is cleared for the stars that it shows.
   for row in rng.sample(List.filled_by(12, at => at), rng.below(3)) {
-    _ = game.press("\x1b[H{down.repeat(row)}\r")
+    _ = game.press("{home}{down.repeat(row)}\r")
     for keys in [[""][..], ["ss"], ["ay", escape]][rng.below(3)] { _ = game.press(keys) }
     stars += game.play(copy game.app.attempt.wreck.plan).count("★")
     _ = game.press("w")
@@ -1218,11 +1078,11 @@ test "q asks just when there's a star or a dive to lose, and says which" (seed: 
   // The last dive is left, not begun, typed in, under way, spilled or past lifting.
   dives: List<(Text, Text)> = [
     ("", ""),
-    ("\x1b[H\r", ""),
-    ("\x1b[H\r6", "what you've typed"),
-    ("\x1b[H\r65\r", "1 turn"),
-    ("\x1b[H\r85\r", ""),
-    ("\x1b[H\r50\r-50\r5", ""),
+    ("{home}\r", ""),
+    ("{home}\r6", "what you've typed"),
+    ("{home}\r65\r", "1 turn"),
+    ("{home}\r85\r", ""),
+    ("{home}\r50\r-50\r5", ""),
   ]
   (dive, loss) = dives[rng.below(dives.size)]
   away = if dive.is_empty() { ["", "?"][..] } else { ["", "?", "w", "w?", "ay", "ay?"] }
