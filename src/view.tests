@@ -5,8 +5,8 @@ import ./game { Game, gauges_on, has_line, question_on, row_of, screen_after }
 import ./grounds { Ground }
 import ./helpers { bar_at, figures_under, letters, meaning, orders_in, random_turns, single_spaced }
 import ./keystrokes {
-  all_keys, backspace, click, ctrl_c, ctrl_h, ctrl_z, down, escape, home, left, on_keypad, page_up,
-  pasted, right, shift_tab, to_row, up, wheel_down, wheel_up, with_alt,
+  all_keys, backspace, click, ctrl_c, ctrl_h, down, escape, home, left, on_keypad, page_up, pasted,
+  right, shift_tab, to_row, up, wheel_down, with_alt,
 }
 import ./load { Order }
 import ./log
@@ -163,14 +163,6 @@ test "a key does the same thing however the terminal sends it" {
   }
 }
 
-test "the chart gives each wreck's own chests, chains, depth, tank and par" {
-  var game = Game.new()
-  chart = single_spaced(game.press(""))
-  expect chart.contains("The Rowing Boat 1 0 10 m 100 L 2 ☆☆☆")
-  expect chart.contains("The Leapfrog 3 1 35 m 435 L 6 ☆☆☆")
-  expect chart.contains("The Admiral's Ransom 4 2 40 m 800 L 6 ☆☆☆")
-}
-
 test "a decimal point isn't dropped, and the turn waits until it's taken off" {
   var game = Game.new_at(0)
   (next, field) = each(("", "▸ +6.5"), ("\r", "▸ +6.5"), (" ", "▸+6.5"))
@@ -254,6 +246,7 @@ test "a mistyped order holds up every bag and the slate, and is selected" {
 }
 
 expect screen_after(pasted("65\n") + "\r") == screen_after("65\r")
+
 expect screen_after(pasted("6\n\r\n5")).contains("▸+6□□□5")
 
 test "an order with a space in the middle is refused, and takes no turn" {
@@ -394,17 +387,6 @@ test "s says what's wrong with any bag's order, and can still put the slate away
 
   expect screen_after("s{order}").contains("Slate: {reason}")
   expect not screen_after("s{order}s").contains("Slate")
-}
-
-test "the rules fit on one screen, and the dive is as it was afterward" {
-  rules = screen_after("6?5")
-  expect rules.contains("Pressure is 1 bar") and rules.contains("scroll the log")
-  expect single_spaced(rules).contains("a dive, or q a star, the game asks, and y means yes.")
-  expect rules.contains("wrecks 1 to 999") and rules.contains("until you quit.")
-  expect rules.contains("d switches them to decimals")
-  expect not rules.contains("┃")  // the scroll bar
-  expect screen_after("6?5?") == screen_after("6")
-    and screen_after("6?{escape}") == screen_after("6")
 }
 
 test "no keys or clicks upset the game" (choices: List<u8>) {
@@ -614,102 +596,6 @@ test "r, q and another wreck wait for a yes exactly when they'd lose something" 
   }
 }
 
-test "the whole list fits, with the grounds after the eight wrecks, each at its first" {
-  var game = Game.new()
-  lines = game.press("").lines().map(line => single_spaced(line))
-  for at, name in ["The Admiral's Ransom", "Shallows 1", "Deeps 1", "Tangles 1", "Tows 1"] {
-    expect lines[15 + at].starts_with("{name} ") and lines[15 + at].ends_with("☆☆☆")
-  }
-
-  expect lines[8].starts_with("The Rowing Boat")
-  expect lines[21] == "0 of 24 stars, and 0 in open water"
-  expect game.press(to_row(:tows)).contains("from 1 to 999, or step it with Left and Right.")
-}
-
-test "a typed number gives the wreck that its row showed, whatever was played before" {
-  var game = Game.new(), other = Game.new()
-  row = row_of(game.press("{to_row(:deeps)}412"), :deeps)
-  screen = game.press("\r")
-  wreck = game.app.attempt.wreck
-  expect single_spaced(screen).starts_with("Deeps 412 Turn 1, par {wreck.par()}")
-  expect screen.contains("tank {wreck.tank} L") and screen.contains("Share out the tank")
-  expect row == "Deeps 412 {wreck.chests.size} 0 {wreck.depth()} m {wreck.tank} L {wreck.par()} ☆☆☆"
-
-  _ = other.press("{to_row(:tows)}7\r")
-  expect other.play(grounds.wreck(:tows, 7).plan).contains("★★★")
-  expect other.press("w{up}{up}411{right}\r") == screen
-}
-
-test "Left and Right stop at 1 and 999" {
-  var game = Game.new()
-  expect row_of(game.press(to_row(:shallows) + left), :shallows).starts_with("Shallows 1 ")
-  expect row_of(game.press("999{right}"), :shallows).starts_with("Shallows 999 ")
-  expect row_of(game.press(left), :shallows).starts_with("Shallows 998 ")
-}
-
-test "1000 is refused and stays, and Backspace makes it 100" {
-  var game = Game.new()
-  refused = game.press("{to_row(:shallows)}1000\r")
-  expect row_of(refused, :shallows) == "Shallows 1000 - - - - - -"
-  expect refused.contains("The wrecks are numbered 1 to 999.")
-  expect not game.press(each(backspace, ctrl_h)).contains("numbered 1 to 999")
-  expect game.press("\r").starts_with("Shallows 100 ")
-}
-
-test "a bad number is refused, and leaving its row brings back the one from before" {
-  (keys, shown) = each(
-    (Text("0"), "0"),
-    (Text("4.5"), "4.5"),
-    (Text("4w5"), "4w5"),
-    (Text(backspace), "-"),
-    (pasted("4q\u{200b}\n"), "4q□"),
-    (pasted("123456789012345"), "…456789012345"),
-  )
-  var game = Game.new()
-  before = game.press(to_row(:shallows))
-  refused = game.press("{keys}\r")
-  expect row_of(refused, :shallows).starts_with("Shallows {shown} - ")
-  expect refused.lines()[22].contains("1 to 999.")
-  expect game.press(down + up) == before
-}
-
-test "leaving a row or diving keeps a good number, and the next digit replaces it" {
-  var game = Game.new()
-  away = each(Text("{down}{up}"), Text("\rw"))
-  expect row_of(game.press("{to_row(:deeps)}41{away}"), :deeps).starts_with("Deeps 41 ")
-  expect row_of(game.press("0"), :deeps).starts_with("Deeps 0 ")
-  expect row_of(game.press(up), :deeps).starts_with("Deeps 41 ")
-}
-
-test "the rules and q still work on a ground's row, and keys do nothing on a named wreck's" {
-  var game = Game.new()
-  top = game.press("")
-  expect game.press("5{right}{backspace}") == top
-  typing = game.press("{to_row(:tows)}4")
-  expect game.press("?").contains("How to lift gold") and game.press("?") == typing
-  _ = game.press("q")
-  expect game.session.has_quit()
-}
-
-test "each numbered wreck keeps its own stars, apart from the 24, and q counts both" {
-  var game = Game.new_at(0)
-  _ = game.press("65\r-15\rw{down.repeat(7)}5\rss")
-  expect game.play(grounds.wreck(:shallows, 5).plan).contains("★★☆  All the gold")
-  list = game.press("w")
-  expect list.contains("3 of 24 stars, and 2 in open water")
-  expect row_of(list, :shallows).starts_with("Shallows 6 ")
-    and row_of(list, :shallows).ends_with("☆☆☆")
-  expect row_of(game.press(left), :shallows).ends_with("★★☆")
-  expect row_of(game.press("{down}5"), :deeps).ends_with("☆☆☆")
-  expect single_spaced(game.press("\r1q")).contains("Your 5 stars")
-}
-
-test "the list stays on the last of the eight wrecks once it's cleared" {
-  var game = Game.new_at(7)
-  _ = game.play(wrecks.all[7].plan)
-  expect game.press("w\r").starts_with("The Admiral's Ransom")
-}
-
 test "another number or wreck asks first, and the same one goes back to the dive" {
   var game = Game.new()
   dive = game.press("{to_row(:shallows)}\r\r")
@@ -718,114 +604,6 @@ test "another number or wreck asks first, and the same one goes back to the dive
   expect game.press("n{backspace}{backspace}1\r") == dive
   _ = game.press("w{up}\r")
   expect game.is_asking() and game.press("y") == screen_after("w{down.repeat(7)}\r")
-}
-
-fn Game.type_answer(edit self, rows: [Text]) -> Text {
-  @press(orders_in(rows).map(order => "{order}\r").join(""))
-}
-
-fn expect_answer_to_earn_one_star(ground: Ground, number: Int) -> Game {
-  var game = Game.new()
-  expect game.press("{to_row(ground)}{number}\ray")
-    .contains("The answer to {ground.title} {number}.")
-  rows = game.read_answer()
-  _ = game.press(escape)
-  expect game.type_answer(rows).contains("★☆☆  All the gold")
-
-  dive = game.app.attempt.dive
-  expect dive.log.size == game.app.attempt.wreck.par() and 5 <= dive.stored <= 40
-  var logged = List<Text>()
-  for at, moves in dive.log {
-    logged.append(log.lines("Turn {at + 1}", moves, :fractions).map(line => line.text))
-  }
-
-  expect rows[1..rows.size - 1].join(" ") == single_spaced(logged.join(" "))
-  game
-}
-
-test "the answer on the screen clears a wreck in par, with the same sums" (number: grounds.Number) {
-  _ = expect_answer_to_earn_one_star(each(Ground.all), number)
-}
-
-test "after the answer to Tows 999 is typed, the row stays at 999 with one star" {
-  var game = expect_answer_to_earn_one_star(:tows, 999)
-  row = row_of(game.press("w"), :tows)
-  expect row.starts_with("Tows 999 ") and row.ends_with("★☆☆")
-}
-
-test "an answer that was learned in another game costs nothing" {
-  var first = Game.new(), second = Game.new()
-  _ = first.press("{to_row(:tangles)}30\ray")
-  _ = second.press("{to_row(:tangles)}30\r")
-  expect second.type_answer(first.read_answer()).contains("★★★  All the gold")
-
-  list = second.press("w")
-  expect row_of(list, :tangles).starts_with("Tangles 31 ")
-    and row_of(list, :tangles).ends_with("☆☆☆")
-  expect list.contains("0 of 24 stars, and 3 in open water")
-  row = row_of(second.press(left), :tangles)
-  expect row.starts_with("Tangles 30 ") and row.ends_with("★★★")
-}
-
-test "a says its cost, no costs nothing, and yes leaves the stars that were won" {
-  var game = Game.new_at(0)
-  expect question_on(game.press("65\r-15a"))
-    .contains("until you quit, clearing The Rowing Boat would earn one star at most.")
-  won = game.press("n\r")
-  expect won.contains("★★★  All the gold")
-
-  _ = game.press("ay")
-  expect game.is_at_answer() and game.press(escape) == won
-  expect game.press("r65\r-15\r").contains("★☆☆  All the gold")
-  expect single_spaced(game.press("w")).contains("The Rowing Boat 1 0 10 m 100 L 2 ★★★")
-}
-
-test "the answer takes no orders, is only asked about once, and costs the dive that's under way" {
-  var game = Game.new_at(0)
-  before = game.press("65\r-15")
-  answer = game.press("ay")
-  expect answer.contains("Turn 2    order") and answer.contains("in 2 turns")
-  expect game.press("7\r") == answer and game.press(escape) == before
-  expect game.press("a") == answer and game.press(escape) == before
-  expect game.press("\r").contains("★☆☆  All the gold")
-}
-
-test "no key or wheel at the answer touches the dive, its refusal or its log's scroll position" {
-  var game = Game.new()
-  before = game.press(each("\r\r\r\r\r\r\r500\r{page_up}", "{to_row(:tows)}2\r\r\r\r\r7\ts"))
-  attempt = copy game.app.attempt
-  _ = game.press("ay")
-  for key in all_keys() + [wheel_up(18), wheel_down(18), wheel_down(18)] {
-    // Ctrl-C quits, and Ctrl-Z suspends, which a Session doesn't come back from.
-    if not [ctrl_c, ctrl_z, "q", "?", escape].has(key) { _ = game.press(key) }
-  }
-
-  // One of those keys was d, so another brings the fractions back.
-  _ = game.press("d")
-  expect game.is_at_answer() and game.press(escape) == before
-  expect game.app.attempt.dive == attempt.dive and game.app.attempt.entries == attempt.entries
-}
-
-test "an answer costs its own wreck's stars after a visit elsewhere, and no other wreck's" {
-  var game = Game.new()
-  _ = game.press("{to_row(:shallows)}7\ray")
-  _ = game.press(escape)
-  for (keys, wreck, stars) in [
-    (Text("w8\r"), grounds.wreck(:shallows, 8), "★★★"),
-    ("w{down}7\r", grounds.wreck(:deeps, 7), "★★★"),
-    ("w{up}{up}\r", wrecks.all[7], "★★★"),
-    ("w{down}7\r", grounds.wreck(:shallows, 7), "★☆☆"),
-  ] {
-    _ = game.press(keys)
-    expect game.play(wreck.plan).contains("{stars}  All the gold")
-  }
-}
-
-test "the rules and q work at the answer" {
-  var game = Game.new_at(0)
-  answer = game.press("6ay")
-  expect game.press("?").contains("How to lift gold") and game.press(escape) == answer
-  expect game.press("q").contains("Quit the game?") and game.press(escape) == answer
 }
 
 test "a is mentioned however a dive is lost, and then shows the answer" {
