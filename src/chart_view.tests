@@ -1,6 +1,6 @@
 import ./game { Game, row_of }
 import ./helpers { single_spaced }
-import ./keystrokes { backspace, ctrl_h, down, left, pasted, right, to_row, up }
+import ./keystrokes { backspace, ctrl_h, down, end, home, left, pasted, right, to_row, up }
 
 test "the whole list fits, with the grounds after the eight wrecks, each at its first" {
   var game = Game.new()
@@ -85,6 +85,15 @@ test "the rules and q still work on a ground's row, and keys do nothing on a nam
   expect game.press("?").contains("How to lift gold") and game.press("?") == typing
   _ = game.press("q")
   expect game.session.has_quit()
+}
+
+test "End and Home go to the last and first rows, and a dive's shortcuts are typed into a number" {
+  var game = Game.new()
+  refused = game.press("{end}sarw\r")
+  expect row_of(refused, :tows) == "Tows sarw - - - - - -"
+  expect refused.contains("That isn't a whole number from 1 to 999.")
+  expect row_of(game.press(home), :tows) == "Tows 1 2 1 35 m 726 L 6 ☆☆☆"
+  expect game.press("\r").starts_with("The Rowing Boat")
 }
 
 test "each numbered wreck keeps its own stars, apart from the 24, and q counts both" {

@@ -108,6 +108,15 @@ test "the slate does the sums before the turn is taken, at the cost of a star" {
   expect game.press("s\r").contains("★★☆  All the gold")
 }
 
+test "the log takes the slate's place when the dive ends, and a restart has no slate" {
+  var game = Game.new_at(0)
+  cleared = game.press("s65\r-15\r")
+  expect cleared.contains("Turn 1    order") and cleared.contains("Turn 2    order")
+  expect cleared.contains("★★☆  All the gold") and not cleared.contains("Slate")
+  expect game.press("r") == screen_after("")
+  expect game.press("65\r-15\r").contains("★★★  All the gold")
+}
+
 test "the s in a mistyped order doesn't bring the slate out, or cost its star" {
   var game = Game.new_at(0)
   screen = game.press("65\r-15litres")
@@ -140,6 +149,16 @@ test "the player is told when there's too little air left" {
   expect screen_after("50\r-50\r").contains("The tank can no longer lift A.")
   expect screen_after("w{down}\r80\r\r").contains("The tank can no longer lift B.")
   expect not screen_after(each("60\r", "w{down}\r79\r\r")).contains("no longer lift")
+}
+
+test "after a spill the rest can be raised, and choosing the wreck then starts it afresh" {
+  var game = Game.new_at(1)
+  spilled = game.press("70\r130\r")
+  expect spilled.contains("A bolts") and spilled.contains("You can raise the rest.")
+  over = game.press("\r-65\r")
+  expect over.contains("B lands gently, with 3 1/3 kg to spare.")
+  expect over.contains("tank 0 L  bags 0  vented 200") and over.contains("Some of the gold is lost")
+  expect single_spaced(game.press("w\r")).starts_with("The Herring Smack Turn 1, par 3")
 }
 
 test "a is mentioned however a dive is lost, and then shows the answer" {

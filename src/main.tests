@@ -2,6 +2,7 @@
 import random
 import sockets { FakeSignals }
 import system { FakeEnv, FakeLog, FakeStdin, FakeStdout }
+import tasks
 import unix { FakeTerminal }
 import extra/tui
 import ./keystrokes { click, ctrl_c, down, on_keypad, pasted, wheel_up, with_alt }
@@ -12,6 +13,19 @@ with Env = FakeEnv.new(),
   Stdin = FakeStdin { input: [], stays_open: true },
   Stdout, Console = FakeStdout.new(),
   Terminal = FakeTerminal.new()
+
+// Plays a new game whose input arrives in these pieces, and returns its last screen.
+fn run_main_on(pieces: [Text]) -> Text {
+  start = Stdout.out.size
+  for at, piece in pieces { Stdin.after(10ms * (at + 1), piece) }
+  Stdin.after(1m, ctrl_c)
+  expect main() == 130
+
+  (drawn, _) = Stdout.out[start..].cut_bytes("\x1b[?1049l")  // That puts the terminal back.
+  var pane = tui.Pane.new(80, 24, 0)
+  _ = pane.push(drawn)
+  pane.frame(0).text()
+}
 
 test "q quits, and the terminal is put back" {
   // If the q were lost, the program would rightly keep running.
@@ -40,17 +54,17 @@ test "it says so if there's no terminal" {
   expect main() == 1 and Log.lines.any(line => line.contains("can't use the terminal"))
 }
 
-// Plays a new game whose input arrives in these pieces, and returns its last screen.
-fn run_main_on(pieces: [Text]) -> Text {
-  start = Stdout.out.size
-  for at, piece in pieces { Stdin.after(10ms * (at + 1), piece) }
-  Stdin.after(1m, ctrl_c)
-  expect main() == 130
+test "--help prints the usage, and the terminal isn't taken over" {
+  Env.arguments = ["--help"]
+  tasks.each_index(1, _ => { _ = main() })  // It quits without returning, which ends only the task.
+  expect tasks.Exit.quit.calls.map(call => call.args.code) == [0]
+  expect Stdout.out.starts_with("usage: lift-the-gold") and not Terminal.has_set_mode
+}
 
-  (drawn, _) = Stdout.out[start..].cut_bytes("\x1b[?1049l")  // That puts the terminal back.
-  var pane = tui.Pane.new(80, 24, 0)
-  _ = pane.push(drawn)
-  pane.frame(0).text()
+test "an operand is refused on standard error, and the terminal isn't taken over" {
+  Env.arguments = ["x"]
+  expect main() == 2 and Log.lines.any(line => line.contains("it doesn't take any operands"))
+  expect Stdout.out.is_empty() and not Terminal.has_set_mode
 }
 
 test "a line feed is Enter, unless it comes straight after a carriage return" {

@@ -104,6 +104,15 @@ test "the question says what would be lost" {
   expect question_on(screen_after(keys)).contains(loss)
 }
 
+test "q counts the one star that a clear earns after the answer, with or without a dive to lose" {
+  var game = Game.new_at(0)
+  _ = game.press("ay{escape}")
+  expect question_on(game.press("65\r-15\rq")).starts_with("Your 1 star would go. Press y")
+  expect question_on(game.press("nw\r4q")).starts_with(
+    "You would lose what you've typed at The Herring Smack. Your 1 star would go too. Press y"
+  )
+}
+
 test "the mouse can't choose another wreck behind the question" {
   var game = Game.new_at(0)
   before = game.press("65\rw")

@@ -1,4 +1,4 @@
-import ./game { screen_after }
+import ./game { Game, screen_after }
 import ./helpers { single_spaced }
 import ./keystrokes { escape }
 
@@ -11,4 +11,15 @@ test "the rules fit on one screen, and the dive is as it was afterward" {
   expect not rules.contains("┃")  // the scroll bar
   expect screen_after("6?5?") == screen_after("6")
     and screen_after("6?{escape}") == screen_after("6")
+}
+
+test "Escape goes back from the rules to the answer, and then to the dive, with nothing changed" {
+  var game = Game.new_at(0)
+  answer = game.press("6ay")
+  rules = game.press("?")
+  expect rules.contains("How to lift gold") and game.press("d5") == rules
+  expect game.press(escape) == answer and answer.contains("32 1/2")
+  expect game.press("rws") == answer
+  dive = game.press(escape)
+  expect dive.contains("▸   +6") and dive == screen_after("6")
 }

@@ -1,6 +1,6 @@
 // Whole games, across the screens. Each screen's own tests are beside its module.
 import ./game { Game }
-import ./keystrokes { backspace }
+import ./keystrokes { backspace, escape }
 import ./wrecks
 
 test "every wreck can be cleared from the keyboard, for all the stars" {
@@ -12,6 +12,16 @@ test "every wreck can be cleared from the keyboard, for all the stars" {
   }
 
   expect game.press("").contains("24 of 24 stars")
+}
+
+test "Escape leaves a dive for the list, and Enter goes back to it, or on once it's cleared" {
+  var game = Game.new_at(0)
+  expect game.press("65\r-1{escape}").contains("0 of 24 stars") and not game.is_asking()
+  back = game.press("\r")
+  expect back.contains("Turn 2, par 2") and back.contains("▸   -1")
+  expect game.press("5\r").contains("★★★  All the gold")
+  _ = game.press(escape)
+  expect game.press("\r").starts_with("The Herring Smack")
 }
 
 test "a slow dive earns less, and a worse dive doesn't take a star away" {
