@@ -5,7 +5,8 @@ import ./force { Notation }
 import ./replay { FrameNumber }
 import ./wrecks
 
-pub type Screen = chart | dive | answer
+// The rules can be opened from any other screen, and go back to it.
+pub type Screen = chart | dive | answer | rules(back_to: Screen)
 
 // The ways to leave a dive that the player may be asked about first.
 pub type Exit = restart | quit | move_to(Site)
@@ -16,7 +17,6 @@ pub type Question = leave(Exit) | see_answer
 // the player looks at the chart. `question` is waiting for a yes or a no.
 pub type App {
   pub readonly screen: Screen = :chart,
-  pub is_reading_rules: Bool = false,
   pub chart: Chart,
   pub readonly stars: Map<Site, Stars> = Map(),
   pub readonly attempt: Attempt,
@@ -30,8 +30,11 @@ pub type App {
   // Stars and answers are recorded against the wreck that is really being dived on.
   claim @attempt.wreck == @moored.wreck()
 
+  // The rules are never opened from the rules.
+  claim @screen is not :rules(:rules(_))
+
   // An answer is only on the screen once it counts as seen, and a dive there then knows it.
-  claim if @screen is :answer { @answers_seen.has(@moored) }
+  claim if @screen is :answer | :rules(:answer) { @answers_seen.has(@moored) }
   claim if @answers_seen.has(@moored) { @attempt.knows_answer or @attempt.dive.is_over() }
 
   // Stars that are won stay. An answer stays seen, and its wreck can then only gain a first star.
@@ -150,6 +153,16 @@ fn App.show_answer(edit self) {
 }
 
 pub fn App.close_answer(edit self) { @screen = :dive }
+
+pub fn App.show_rules(edit self) {
+  require @screen is not :rules(_)
+
+  @screen = :rules(@screen)
+}
+
+pub fn App.close_rules(edit self) {
+  if @screen is :rules(back_to) { @screen = back_to }
+}
 
 pub fn App.switch_notation(edit self) {
   // The dive, its orders, the selected bag and the stars stay as they were, as does all else.

@@ -1,6 +1,6 @@
 // The screen for a dive, and the keys that give orders.
 import extra/term_ui as ui
-import extra/tui { Key, Mods, Style }
+import extra/tui { Key, Mods }
 import ./app { App }
 import ./attempt { Attempt, Command }
 import ./dive { Dive }
@@ -8,24 +8,16 @@ import ./fields
 import ./force { Notation }
 import ./gauges
 import ./load { letter }
-import ./log { Line, Tone }
+import ./log
+import ./log_view
 import ./replay { FrameNumber }
 import ./sea
 import ./styles
 
 const frame_time = 70ms
 
-table tone_style(tone: Tone) -> Style {
-  :heading => styles.muted
-  :sums    => styles.plain
-  :tug     => styles.chain
-  :good    => styles.good
-  :bad     => styles.bad
-}
-
 pub fn show(edit app: App) {
   show_attempt(app.attempt, app.replay_frame, app.notation)
-  if app.screen is :dive { handle_keys(edit app) }
   if app.is_replaying() and ui.every("replay", frame_time) { app.advance_replay() }
 }
 
@@ -51,7 +43,7 @@ fn show_attempt(attempt: Attempt, replay_frame: FrameNumber, notation: Notation)
   status(attempt)
 }
 
-fn handle_keys(edit app: App) {
+pub fn handle_keys(edit app: App) {
   fields.take_keys(event => {
     match event {
       :key(key, mods) => app.apply(command_for(key, mods) else return false)
@@ -107,7 +99,7 @@ fn dive_log(attempt: Attempt, notation: Notation) {
   turns = attempt.dive.log
   ui.scroll_list("log", turns.size + 1, follows_end: true, takes_focus: false, item: item => {
     if item == 0 { return ui.text(attempt.wreck.tip) }
-    show_lines(log.lines("Turn {item}", turns[item - 1], notation))
+    log_view.show(log.lines("Turn {item}", turns[item - 1], notation))
   })
 
   // A new turn is brought into view even if the player had scrolled back.
@@ -121,13 +113,9 @@ fn slate(attempt: Attempt, notation: Notation) {
       return ui.label("Slate: {attempt.explain(reason)}", style: styles.bad)
     }
 
-    show_lines(log.lines("Slate", moves, notation))
+    log_view.show(log.lines("Slate", moves, notation))
     ui.label("That's only a forecast. Press s to put the slate away.", style: styles.muted)
   })
-}
-
-pub fn show_lines(lines: [Line]) {
-  for line in lines { ui.text(line.text, style: tone_style(line.tone)) }
 }
 
 fn status(attempt: Attempt) {

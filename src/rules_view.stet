@@ -71,7 +71,5 @@ pub fn show(edit app: App) {
     )
   })
 
-  if ui.is_pressed(:escape, help: "back") or ui.is_pressed(:char('?')) {
-    app.is_reading_rules = false
-  }
+  if ui.is_pressed(:escape, help: "back") or ui.is_pressed(:char('?')) { app.close_rules() }
 }
