@@ -8,13 +8,12 @@ import ./log_view
 const banner_style = Style { color: :cyan, reverse: true, bold: true }
 
 // This covers the whole screen, including the hints, so it has its own.
-pub fn show(edit app: App) {
+pub fn show(app: App) {
   ui.overlay(:center, width: :fill, height: :fill, children: () => {
     wreck = app.attempt.wreck
     ui.label(" The answer to {wreck.name}. This is not your dive.", style: banner_style)
     ui.scroll("answer", () => log_view.show(answer.lines(wreck, app.notation)))
     ui.label("Up, Down, Page Up and Page Down scroll. Escape goes back to your dive.")
-    if ui.is_pressed(:escape, help: "back") { app.close_answer() }
     ui.key_help()
   })
 }

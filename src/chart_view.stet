@@ -1,6 +1,6 @@
 // The opening screen, where the player chooses a wreck.
 import extra/term_ui as ui
-import extra/tui { Event, Run }
+import extra/tui { Run }
 import ./app { App }
 import ./attempt { Stars, max_stars }
 import ./chart
@@ -35,27 +35,6 @@ pub fn show(edit app: App) {
   })
 
   status(app)
-  fields.take_keys(event => {
-    edit dial = app.chart.dial(app.chart.highlighted) else return false
-    turn_dial(edit dial, event)
-  })
-
-  if ui.is_pressed(:enter, help: "dive") { app.dive() }
-}
-
-// Returns false if the event isn't for the dial.
-fn turn_dial(edit dial: Dial, event: Event) -> Bool {
-  match event {
-    :key(key, mods) if fields.is_backspace(key, mods) => dial.backspace()
-    :key(:char('?' | 'q'), _) => return false  // These are shortcuts.
-    :key(:char(key), :plain) => dial.type_keys("{key}")
-    :key(:left, :plain) => dial.step(-1)
-    :key(:right, :plain) => dial.step(1)
-    :paste(text) => dial.type_keys(fields.pasted_keys(text))
-    else => return false
-  }
-
-  true
 }
 
 fn banner() {

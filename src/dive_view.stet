@@ -1,10 +1,8 @@
-// The screen for a dive, and the keys that give orders.
+// The screen for a dive.
 import extra/term_ui as ui
-import extra/tui { Key, Mods }
 import ./app { App }
-import ./attempt { Attempt, Command }
+import ./attempt { Attempt }
 import ./dive { Dive }
-import ./fields
 import ./force { Notation }
 import ./gauges
 import ./load { letter }
@@ -41,48 +39,6 @@ fn show_attempt(attempt: Attempt, replay_frame: FrameNumber, notation: Notation)
   }))
 
   status(attempt)
-}
-
-pub fn handle_keys(edit app: App) {
-  fields.take_keys(event => {
-    match event {
-      :key(key, mods) => app.apply(command_for(key, mods) else return false)
-      :paste(text) => for key in fields.pasted_keys(text).chars { app.apply(typing(key)) }
-      else => return false
-    }
-
-    true
-  })
-
-  if ui.is_pressed(:char('s'), help: "slate") { app.apply(:toggle_slate) }
-  if ui.is_pressed(:char('a'), help: "answer") { app.request_answer() }
-  if ui.is_pressed(:char('r'), help: "restart") { app.request(:restart) }
-  if ui.is_pressed(:char('w'), help: "wrecks") or ui.is_pressed(:escape) { app.show_chart() }
-}
-
-fn command_for(key: Key, mods: Mods) -> Command? {
-  if key is :tab and mods is :shift { return :previous_bag }
-  if fields.is_backspace(key, mods) { return :backspace }
-  if mods is not :plain { return none }
-
-  match key {
-    // These are shortcuts, and aren't typed into an order.
-    :char('s' | 'a' | 'r' | 'w' | 'd' | '?' | 'q') => none
-    :char(other) => typing(other)
-    :up | :left => :previous_bag
-    :down | :right | :tab => :next_bag
-    :enter => :confirm
-    else => none
-  }
-}
-
-fn typing(key: Char) -> Command {
-  match key {
-    '+' => :add
-    '-' => :vent
-    ' ' => :space
-    else => if key.to_digit(10) is some(digit) { :digit(digit) } else { :stray(key) }
-  }
 }
 
 fn title(attempt: Attempt) {

@@ -21,14 +21,6 @@ pub fn is_backspace(key: Key, mods: Mods) -> Bool {
   (key is :backspace and mods is :plain) or (key is :char('h') and mods is :ctrl)
 }
 
-// Drops the line ends and tabs around a paste. Its spaces stay, since they may split a number.
-pub fn pasted_keys(text: Str) -> Text {
-  rest = text.trim_start()
-  inside = rest.trim_end()
-  (before, after) = (text[..text.size - rest.size], rest[inside.size..])
-  " ".repeat(before.count(" ")) + inside + " ".repeat(after.count(" "))
-}
-
 // If the text is too long, its end is shown, since that's what Backspace takes off.
 pub fn visible_end(typed: Str, width: Size) -> Text {
   var end = ""

@@ -1,8 +1,7 @@
 // The question that's asked before a dive or stars are thrown away, or an answer is first shown.
 import extra/term_ui as ui
-import extra/tui { Event }
 import ./app { App, Exit, Question }
-import ./keypad
+import ./controls
 import ./styles
 
 table title(question: Question) -> Str {
@@ -12,23 +11,12 @@ table title(question: Question) -> Str {
   :see_answer         => "Show the answer?"
 }
 
-// Takes the next key or paste as the reply. Call this before anything else that takes keys.
-pub fn take_reply(edit app: App) { ui.intercept_keys(event => reply_with(edit app, event)) }
-
-// Returns false if the event isn't a reply.
-fn reply_with(edit app: App, event: Event) -> Bool {
-  if app.question is none or event is :key(:char('c'), :ctrl) { return false }
-
-  app.reply(event is :key(:char('y'), :plain))
-  true
-}
-
 // This is drawn over the screen, so that what's behind it keeps its scroll position.
 pub fn show(edit app: App, question: Question) {
   ui.dialog("question", title(question), gap: 1, children: () => {
     ui.text(cost(app, question), style: styles.bad)
     ui.text("Press y for yes, or any other key for no.")
-    keypad.on_key(event => reply_with(edit app, event))
+    controls.take_reply(edit app)
   })
 }
 

@@ -1,6 +1,5 @@
 // The page that explains the rules and the keys.
 import extra/term_ui as ui
-import ./app { App }
 import ./styles
 
 data Topic { title: Text, body: Text }
@@ -57,7 +56,7 @@ const topics = [
 ]
 
 // There's no room for a border at 80 by 24.
-pub fn show(edit app: App) {
+pub fn show() {
   ui.column(height: :fill, padding: (1, 0), () => {
     ui.label("How to lift gold", style: styles.gold, align: :center)
     ui.scroll(
@@ -70,6 +69,4 @@ pub fn show(edit app: App) {
       },
     )
   })
-
-  if ui.is_pressed(:escape, help: "back") or ui.is_pressed(:char('?')) { app.close_rules() }
 }
