@@ -4,8 +4,8 @@ import extra/tui { Event, Key }
 import ./app { App, Screen }
 import ./attempt { Command }
 import ./dial { Dial }
-import ./fields
 import ./force { Notation }
+import ./terminal_input
 
 // A shortcut's first key is the one that's shown with its hint.
 table Shortcut    | keys: [Key] {
@@ -24,7 +24,15 @@ table Shortcut    | keys: [Key] {
 // In the order of their hints. A key that's a shortcut on a screen is never typed there.
 table shortcuts_on(screen: Screen) -> List<Shortcut> {
   :chart    => [:dive, :show_rules, :quit]
-  :dive     => [:toggle_slate, :show_answer, :restart, :show_chart, :switch_notation, :show_rules, :quit]
+  :dive     => [
+    :toggle_slate,
+    :show_answer,
+    :restart,
+    :show_chart,
+    :switch_notation,
+    :show_rules,
+    :quit,
+  ]
   :answer   => [:close_answer, :switch_notation, :show_rules, :quit]
   :rules(_) => [:close_rules, :quit]
 }
@@ -61,7 +69,7 @@ fn Shortcut.run(self, edit app: App) {
 // Takes the screen's keys, when no question is open.
 pub fn take_keys(edit app: App) {
   shortcuts = shortcuts_on(app.screen)
-  fields.take_keys(event => not is_one_of(shortcuts, event) and edit_field(edit app, event))
+  terminal_input.on_key(event => not is_one_of(shortcuts, event) and edit_field(edit app, event))
   for shortcut in shortcuts {
     for at, key in shortcut.keys {
       hint = if at == 0 { shortcut.hint(app.notation) } else { "" }
@@ -72,7 +80,7 @@ pub fn take_keys(edit app: App) {
 
 // Takes any key or paste as the reply to the open question, apart from Ctrl-C, which quits.
 pub fn take_reply(edit app: App) {
-  fields.take_keys(event => {
+  terminal_input.on_key(event => {
     if event is :key(:char('c'), :ctrl) { return false }
 
     app.reply(event is :key(:char('y'), :plain))
@@ -98,7 +106,7 @@ fn edit_field(edit app: App, event: Event) -> Bool {
 
 fn turn_dial(edit dial: Dial, event: Event) -> Bool {
   match event {
-    :key(key, mods) if fields.is_backspace(key, mods) => dial.backspace()
+    :key(:backspace, :plain) => dial.backspace()
     :key(:char(key), :plain) => dial.type_keys("{key}")
     :key(:left, :plain) => dial.step(-1)
     :key(:right, :plain) => dial.step(1)
@@ -111,7 +119,7 @@ fn turn_dial(edit dial: Dial, event: Event) -> Bool {
 
 fn give_orders(edit app: App, event: Event) -> Bool {
   match event {
-    :key(key, mods) if fields.is_backspace(key, mods) => app.apply(:backspace)
+    :key(:backspace, :plain) => app.apply(:backspace)
     :key(:char(key), :plain) => app.apply(typing(key))
     :key(:up | :left, :plain) | :key(:tab, :shift) => app.apply(:previous_bag)
     :key(:down | :right | :tab, :plain) => app.apply(:next_bag)

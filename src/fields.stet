@@ -1,25 +1,11 @@
-// What an order's field and a ground's number share: how keys get in, and how they're shown.
+// How typed text is shown, in an order's field or as a ground's number.
 import unicode
-import extra/term_ui as ui
-import extra/tui { Event, Key, Mods }
-import ./keypad
 
 const unseen_mark: Char = '□'
 
 // Unicode has no property for these, which are printable but drawn as nothing: the blank Braille
 // pattern, the stand-in for an embedded object, two blank hieroglyphs and the null notehead.
 const blank_symbols = "\u{2800}\u{fffc}\u{13441}\u{13442}\u{1d159}"
-
-// Offers `handler` each key and paste. It returns true to take one.
-pub fn take_keys(handler: fn(Event) -> Bool) {
-  ui.intercept_keys(handler)
-  keypad.on_key(handler)
-}
-
-// Some terminals send Backspace as Ctrl-H.
-pub fn is_backspace(key: Key, mods: Mods) -> Bool {
-  (key is :backspace and mods is :plain) or (key is :char('h') and mods is :ctrl)
-}
 
 // If the text is too long, its end is shown, since that's what Backspace takes off.
 pub fn visible_end(typed: Str, width: Size) -> Text {

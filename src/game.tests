@@ -4,8 +4,8 @@ import ./app { App }
 import ./grounds { Ground }
 import ./helpers { single_spaced }
 import ./keystrokes { down }
-import ./line_feeds { Translator }
 import ./load { Order }
+import ./terminal_input { Translator }
 import ./view
 
 pub data Game { app: App, session: ui.Session, translator: Translator = Translator {} }

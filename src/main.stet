@@ -7,7 +7,7 @@ import screen_io { ScreenIo }
 import terminal
 import extra/term_ui as ui
 import ./app { App }
-import ./line_feeds { TranslatedScreen, Translation, Translator }
+import ./terminal_input { TranslatedScreen, Translation, Translator }
 import ./view
 
 // Lift the Gold Gently, a mental arithmetic game about raising treasure with air bags.

@@ -5,14 +5,12 @@ import ./app { App }
 import ./chart_view
 import ./controls
 import ./dive_view
-import ./line_feeds
 import ./question_view
 import ./rules_view
 
 // This runs again after every key or timer, so change the state only inside a handler, such as
 // `if ui.is_pressed(…)` or `if ui.every(…)`.
 pub fn show(edit app: App) {
-  line_feeds.ignore_the_rest()
   match app.screen {
     :chart => chart_view.show(edit app)
     :dive => dive_view.show(edit app)
