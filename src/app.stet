@@ -11,6 +11,12 @@ pub type Screen = chart | dive | answer | rules(back_to: Screen)
 // The ways to leave a dive that the player may be asked about first.
 pub type Exit = restart | quit | move_to(Site)
 
+// What an exit would throw away. `dive` is none if there's no dive to lose.
+pub data Loss { dive: Progress?, stars: Int }
+pub data Progress { turns: Size, has_typed_orders: Bool }
+
+fn Loss.is_nothing(self) -> Bool { @dive is none and @stars == 0 }
+
 pub type Question = leave(Exit) | see_answer
 
 // `stars` has the best result at each wreck. `attempt` is at the site `moored`, and is kept while
@@ -46,11 +52,11 @@ pub type App {
     }
   }
 
-  // The game never ends with a star, or a dive that there's something to lose in, unless the player
-  // was being asked about quitting.
+  // The game never ends with a star, or a dive to lose, unless the player was being asked about
+  // quitting.
   claim every method {
     if @has_quit and not old @has_quit and old @question is not some(:leave(:quit)) {
-      not (old @attempt).has_something_to_lose()
+      not (old @attempt).has_dive_to_lose()
         and every site: Site { ((old @stars).get(site) else 0) == 0 }
     }
   }
@@ -69,8 +75,8 @@ pub fn App.open_water_stars(self) -> Int {
 
 // Dives on the highlighted wreck, or goes back to the dive there if it isn't over.
 pub fn App.dive(edit self) {
-  // A dive that there's something to lose in is kept, whichever wreck is chosen.
-  claim if (old @attempt).has_something_to_lose() {
+  // If there's a dive to lose, it's kept, whichever wreck is chosen.
+  claim if (old @attempt).has_dive_to_lose() {
     identical(@attempt, old @attempt) and @moored == old @moored
   }
 
@@ -83,21 +89,30 @@ fn App.show_dive(edit self) {
   @screen = :dive
 }
 
-// Stars aren't saved, so quitting loses them.
-fn App.would_lose_by(self, exit: Exit) -> Bool {
-  @attempt.has_something_to_lose() or (exit is :quit and @stars.any((_, stars) => stars > 0))
+// This decides both whether to ask and what the question says. Stars aren't saved, so quitting
+// loses them.
+pub fn App.loss_by(self, exit: Exit) -> Loss {
+  progress = Progress {
+    turns: @attempt.dive.log.size,
+    has_typed_orders: @attempt.has_typed_orders(),
+  }
+
+  Loss {
+    dive: if @attempt.has_dive_to_lose() { progress } else { none },
+    stars: if exit is :quit { @total_stars() } else { 0 },
+  }
 }
 
 pub fn App.request(edit self, exit: Exit) {
   // If there's something to lose, this only asks.
   spec has_star = not every site: Site { ((old @stars).get(site) else 0) == 0 }
-  claim if (old @attempt).has_something_to_lose() or (exit is :quit and has_star) {
+  claim if (old @attempt).has_dive_to_lose() or (exit is :quit and has_star) {
     identical(self, App { ..old self, question: :leave(exit) })
   } else {
     @question == old @question and @has_left_by(exit)
   }
 
-  if @would_lose_by(exit) { @question = :leave(exit) } else { @leave(exit) }
+  if @loss_by(exit).is_nothing() { @leave(exit) } else { @question = :leave(exit) }
 }
 
 pub fn App.reply(edit self, is_yes: Bool) {
@@ -120,7 +135,7 @@ pub fn App.reply(edit self, is_yes: Bool) {
 }
 
 fn App.leave(edit self, exit: Exit) {
-  proved require @question == :leave(exit) or not @would_lose_by(exit)
+  proved require @question == :leave(exit) or @loss_by(exit).is_nothing()
 
   match exit {
     :restart => @start_dive(@moored)

@@ -54,9 +54,9 @@ pub fn Attempt.stars(self) -> Stars {
 
 pub fn Attempt.has_typed_orders(self) -> Bool { @entries.any(each => not each.is_blank()) }
 
-// Whether the dive has been begun, and the player hasn't been told that it's won or lost.
-pub fn Attempt.has_something_to_lose(self) -> Bool {
-  if @dive.is_cleared() or @dive.has_spilled() or @dive.stranded() is not none { return false }
+// Whether the dive has been begun, and is neither won nor lost.
+pub fn Attempt.has_dive_to_lose(self) -> Bool {
+  if @dive.is_cleared() or @dive.defeat() is not none { return false }
   not @dive.log.is_empty() or @has_typed_orders()
 }
 

@@ -20,6 +20,9 @@ pub type Dive {
 // Why a turn can't be taken. A Size is the position of a load.
 pub type Refusal = mistyped(Size) | not_in_tank(wanted: Int) | not_in_bag(Size) | out_of_water(Size)
 
+// Why a dive can no longer clear its wreck. A Size is the position of a load.
+pub type Defeat = ended_with_spill | stranded(Size) | spilled
+
 pub fn Dive.new(tank: Litres, chests: [Chest]) -> Dive {
   require chain.are_paired(chests)
   claim result.tank == tank and result.stored == tank and result.log.is_empty()
@@ -37,6 +40,13 @@ pub fn Dive.is_over(self) -> Bool { @loads.all(each => each.fate is not :in_wate
 pub fn Dive.is_cleared(self) -> Bool { @loads.all(each => each.fate is :landed) }
 
 pub fn Dive.has_spilled(self) -> Bool { @loads.any(each => each.fate is :spilled) }
+
+// A dive is lost as soon as a chest spills or is stranded, though the others may still be raised.
+pub fn Dive.defeat(self) -> Defeat? {
+  if @stranded() is some(at) { return :stranded(at) }
+  if not @has_spilled() { return none }
+  if @is_over() { :ended_with_spill } else { :spilled }
+}
 
 // Finds a load that can never rise again, because the whole tank wouldn't lift it or its partner.
 // A dive can be hopeless in subtler ways, which this doesn't notice.

@@ -58,6 +58,19 @@ test "a chest is stranded once the rest of the tank wouldn't lift it" {
   expect enough.stranded() is none and short.stranded() == 1
 }
 
+test "a dive is lost by a spill or a stranded chest, and a stranded one is named first" {
+  var spilled = two_chests(), both = two_chests()
+  expect spilled.defeat() is none
+  spilled.take_turn([70, 130])
+  expect spilled.defeat() == :spilled
+  spilled.take_turn([0, 0])
+  spilled.take_turn([0, -65])
+  expect spilled.defeat() == :ended_with_spill
+
+  both.take_turn([80, 0])
+  expect both.has_spilled() and both.defeat() == :stranded(1)
+}
+
 test "a chest isn't stranded while its partner could tow it" {
   chests = [Chest { weight: 30, seabed: 10, chain: 10 }, Chest { weight: 40, seabed: 20 }]
   expect Dive.new(61, chests).stranded() is none and Dive.new(60, chests).stranded() == 0

@@ -2,7 +2,7 @@
 import extra/term_ui as ui
 import ./app { App }
 import ./attempt { Attempt }
-import ./dive { Dive }
+import ./dive { Defeat }
 import ./force { Notation }
 import ./gauges
 import ./load { letter }
@@ -83,16 +83,17 @@ fn status(attempt: Attempt) {
       "{styles.star_row(attempt.stars())}  All the gold is aboard! Press w to choose a wreck.",
       style: styles.good,
     )
-  } else if why_lost(dive) is some(reason) {
-    ui.label("{reason} Press r to retry, a for the answer.", style: styles.bad)
+  } else if dive.defeat() is some(defeat) {
+    ui.label("{why_lost(defeat)} Press r to retry, a for the answer.", style: styles.bad)
   } else {
     ui.label("Type litres to add, or -litres to vent. Enter on the last bag takes the turn.")
   }
 }
 
-// For a dive that isn't cleared.
-fn why_lost(dive: Dive) -> Text? {
-  if dive.is_over() { return "Some of the gold is lost. The log shows why." }
-  if dive.stranded() is some(at) { return "The tank can no longer lift {letter(at)}." }
-  if dive.has_spilled() { "A chest spilled. You can raise the rest." } else { none }
+fn why_lost(defeat: Defeat) -> Text {
+  match defeat {
+    :ended_with_spill => "Some of the gold is lost. The log shows why."
+    :stranded(at) => "The tank can no longer lift {letter(at)}."
+    :spilled => "A chest spilled. You can raise the rest."
+  }
 }

@@ -1,6 +1,6 @@
 // The question that's asked before a dive or stars are thrown away, or an answer is first shown.
 import extra/term_ui as ui
-import ./app { App, Exit, Question }
+import ./app { App, Loss, Question }
 import ./controls
 import ./styles
 
@@ -22,23 +22,21 @@ pub fn show(edit app: App, question: Question) {
 
 fn cost(app: App, question: Question) -> Text {
   match question {
-    :leave(exit) => loss(app, exit)
+    :leave(exit) => loss_text(app.loss_by(exit), app.attempt.wreck.name)
     :see_answer => "From now until you quit, clearing {app.attempt.wreck.name} would earn one star "
       + "at most. Stars that you've already won stay."
   }
 }
 
-fn loss(app: App, exit: Exit) -> Text {
-  stars = app.total_stars()
-  stars_go = "Your {stars.with_noun("star", "stars")} would go"
-  if not app.attempt.has_something_to_lose() { return "{stars_go}." }
+fn loss_text(loss: Loss, wreck_name: Str) -> Text {
+  stars_go = "Your {loss.stars.with_noun("star", "stars")} would go"
+  progress = loss.dive else return "{stars_go}."
 
   var parts = List<Text>()
-  turns = app.attempt.dive.log.size
-  if turns > 0 { parts.push(turns.with_noun("turn", "turns")) }
-  if app.attempt.has_typed_orders() { parts.push("what you've typed") }
+  if progress.turns > 0 { parts.push(progress.turns.with_noun("turn", "turns")) }
+  if progress.has_typed_orders { parts.push("what you've typed") }
 
-  var text = "You would lose {parts.join(" and ")} at {app.attempt.wreck.name}."
-  if exit is :quit and stars > 0 { text.add(" {stars_go} too.") }
+  var text = "You would lose {parts.join(" and ")} at {wreck_name}."
+  if loss.stars > 0 { text.add(" {stars_go} too.") }
   text
 }
