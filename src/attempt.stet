@@ -32,6 +32,10 @@ pub type Command =
   | confirm  // goes on to the next bag, or takes the turn after the last one
   | toggle_slate
 
+// Why the typed orders can't be a turn: the entry at this position can't be read, or the dive
+// refuses what they say.
+pub type Mistake = mistyped(Size) | refused(Refusal)
+
 pub fn Attempt.new(wreck: Wreck, knows_answer: Bool = false) -> Attempt {
   entries = List.filled(wreck.chests.size, Entry {})
   Attempt { wreck, dive: wreck.start_dive(), entries, knows_answer }
@@ -63,7 +67,7 @@ pub fn Attempt.has_dive_to_lose(self) -> Bool {
 // What the slate shows: the turn that the typed orders would give. It fails if they'd be refused.
 pub fn Attempt.forecast(self) -> List<Move> {
   var trial = copy @dive
-  trial.take_turn(@orders())
+  give_orders(edit trial, @orders())
   trial.log[trial.log.size - 1]
 }
 
@@ -132,8 +136,12 @@ fn Attempt.orders(self) -> List<Order> {
   }
 
   var orders = List<Order>()
-  for at, each in @entries { orders.push(each.order() else fail Refusal.mistyped(at)) }
+  for at, each in @entries { orders.push(each.order() else fail Mistake.mistyped(at)) }
   orders
+}
+
+fn give_orders(edit dive: Dive, orders: [Order]) {
+  dive.take_turn(orders) catch reason { fail Mistake.refused(reason) }
 }
 
 // Orders that are refused stay on the screen, to be corrected.
@@ -141,9 +149,9 @@ fn Attempt.take_turn(edit self) {
   claim has_obeyed(old self, @dive)
     or (identical(@dive, old @dive) and @entries == old @entries and not @notice.is_empty())
 
-  @dive.take_turn(@orders()) catch reason {
-    @notice = @explain(reason)
-    if reason is :mistyped(at) | :not_in_bag(at) { @selected = at }
+  give_orders(edit @dive, @orders()) catch mistake {
+    @notice = @explain(mistake)
+    if mistake is :mistyped(at) | :refused(:not_in_bag(at)) { @selected = at }
     return
   }
 
@@ -151,16 +159,17 @@ fn Attempt.take_turn(edit self) {
   if @bags().first() is some(first) { @selected = first }
 }
 
-pub fn Attempt.explain(self, reason: Refusal) -> Text {
-  match reason {
+pub fn Attempt.explain(self, mistake: Mistake) -> Text {
+  match mistake {
     :mistyped(at) if @entries[at].has_too_many_digits() => "No tank holds that much."
     :mistyped(at) if @entries[at].is_only_a_sign() =>
       "Bag {letter(at)} has a sign but no litres. Type them, or use Backspace."
     :mistyped(at) =>
       "Bag {letter(at)} takes one whole number of litres. Use Backspace to correct it."
-    :not_in_tank(wanted) => "That takes {wanted} L, and the tank has only {@dive.stored} L."
-    :not_in_bag(at) => "Bag {letter(at)} has only {@dive.loads[at].air} L to vent."
-    :out_of_water(at) => "Bag {letter(at)} is out of the water."
+    :refused(:not_in_tank(wanted)) =>
+      "That takes {wanted} L, and the tank has only {@dive.stored} L."
+    :refused(:not_in_bag(at)) => "Bag {letter(at)} has only {@dive.loads[at].air} L to vent."
+    :refused(:out_of_water(at)) => "Bag {letter(at)} is out of the water."
   }
 }
 

@@ -18,7 +18,7 @@ pub type Dive {
   claim chain.are_in_reach(@loads)
 
 // Why a turn can't be taken. A Size is the position of a load.
-pub type Refusal = mistyped(Size) | not_in_tank(wanted: Int) | not_in_bag(Size) | out_of_water(Size)
+pub type Refusal = not_in_tank(wanted: Int) | not_in_bag(Size) | out_of_water(Size)
 
 // Why a dive can no longer clear its wreck. A Size is the position of a load.
 pub type Defeat = ended_with_spill | stranded(Size) | spilled
@@ -146,7 +146,6 @@ spec fn Dive.can_obey(self, orders: [Order]) -> Bool {
 
 spec fn Dive.is_true_reason(self, reason: Refusal, orders: [Order]) -> Bool {
   match reason {
-    :mistyped(_) => false
     :not_in_tank(wanted) => wanted == orders.sum(order => max(order, 0)) and wanted > @stored
     :not_in_bag(at) => at < orders.size == @loads.size and @loads[at].air + orders[at] < 0
     :out_of_water(at) =>

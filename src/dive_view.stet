@@ -65,8 +65,8 @@ fn dive_log(attempt: Attempt, notation: Notation) {
 // Takes the log's place, and does the coming turn's sums for the player.
 fn slate(attempt: Attempt, notation: Notation) {
   ui.scroll("slate", takes_focus: false, children: () => {
-    moves = attempt.forecast() catch reason {
-      return ui.label("Slate: {attempt.explain(reason)}", style: styles.bad)
+    moves = attempt.forecast() catch mistake {
+      return ui.label("Slate: {attempt.explain(mistake)}", style: styles.bad)
     }
 
     log_view.show(log.lines("Slate", moves, notation))
