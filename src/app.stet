@@ -80,7 +80,7 @@ pub fn App.dive(edit self) {
     identical(@attempt, old @attempt) and @moored == old @moored
   }
 
-  site = @chart.site(@chart.highlighted) else return @chart.refuse()
+  site = @chart.site() else return @chart.refuse()
   if site != @moored or @attempt.dive.is_over() { @request(:move_to(site)) } else { @show_dive() }
 }
 

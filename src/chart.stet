@@ -13,25 +13,31 @@ pub fn Site.wreck(self) -> Wreck {
   }
 }
 
-pub const row_count = wrecks.all.size + Ground.all.size
+// A named wreck, by its position in `wrecks.all`, or a ground with the number that's on its dial.
+pub type Row = named(Size) | ground(Dial)
 
-const first_dials: List<Dial> = Ground.all.map(ground => Dial.new(ground))
+const first_rows: List<Row> = List.filled_by(wrecks.all.size, at => Row.named(at))
+  + Ground.all.map(ground => Row.ground(Dial.new(ground)))
 
-pub type Chart { pub readonly highlighted: Size = 0, dials: List<Dial> = first_dials }
+pub type Chart { pub readonly rows: List<Row> = first_rows, pub readonly highlighted: Size = 0 }
 
 pub fn Chart.new() -> Chart { Chart {} }
 
-// Only a ground's row has one.
-pub fn Chart.dial(self, row: Size) -> edit Dial? { @dials.get(row - wrecks.all.size) }
+// The highlighted row's dial, if it's a ground's.
+pub fn Chart.dial(self) -> edit Dial? {
+  if edit @rows[@highlighted] is :ground(dial) { dial } else { none }
+}
 
-// Returns none if the row's number is bad.
-pub fn Chart.site(self, row: Size) -> Site? {
-  dial = @dial(row) else return :named(row)
-  :numbered(dial.ground, try dial.number())
+// The highlighted row's wreck, or none if its number is bad.
+pub fn Chart.site(self) -> Site? {
+  match @rows[@highlighted] {
+    :named(at) => :named(at)
+    :ground(dial) => :numbered(dial.ground, try dial.number())
+  }
 }
 
 pub fn Chart.highlight(edit self, row: Size) {
-  require row < row_count
+  require row < @rows.size
 
   if row != @highlighted { @settle() }
   @highlighted = row
@@ -39,16 +45,16 @@ pub fn Chart.highlight(edit self, row: Size) {
 
 // Ends any typing on the highlighted row.
 pub fn Chart.settle(edit self) {
-  if edit @dial(@highlighted) is some(dial) { dial.settle() }
+  if edit @dial() is some(dial) { dial.settle() }
 }
 
 pub fn Chart.refuse(edit self) {
-  if edit @dial(@highlighted) is some(dial) { dial.refuse() }
+  if edit @dial() is some(dial) { dial.refuse() }
 }
 
 // Goes on to the next named wreck, or to the ground's next number, if there is one.
 pub fn Chart.offer_next(edit self) {
-  if edit @dial(@highlighted) is some(dial) {
+  if edit @dial() is some(dial) {
     dial.step(1)
   } else if @highlighted + 1 < wrecks.all.size {
     @highlighted += 1

@@ -3,7 +3,7 @@ import extra/term_ui as ui
 import extra/tui { Run }
 import ./app { App }
 import ./attempt { Stars, max_stars }
-import ./chart
+import ./chart { Row }
 import ./dial { Dial }
 import ./fields
 import ./grounds
@@ -52,28 +52,27 @@ fn banner() {
 }
 
 fn wreck_list(edit app: App) {
+  cells = app.chart.rows.map(row => cells_of(app, row))
   app.chart.highlight(
     ui.table_list(
       "wrecks",
       columns,
-      chart.row_count,
+      cells.size,
       app.chart.highlighted,
-      cell: (row, column) => {
-        ui.label(cell(app, row, column), align: columns[column].align)
-      },
+      cell: (row, column) => ui.label(cells[row][column], align: columns[column].align),
     )
   )
 }
 
-fn cell(app: App, row: Size, column: Size) -> Text {
-  dial = app.chart.dial(row) else {
-    wreck = wrecks.all[row]
-    return if column == 0 { wreck.name } else { figures(wreck, app.best(:named(row)))[column - 1] }
+// The row's text in each column.
+fn cells_of(app: App, row: Row) -> List<Text> {
+  match row {
+    :named(at) => [wrecks.all[at].name] + figures(wrecks.all[at], app.best(:named(at)))
+    :ground(dial) => [name(dial)] + match dial.choice {
+      some(choice) => figures(choice.wreck, app.best(:numbered(dial.ground, choice.number)))
+      none => List.filled(columns.size - 1, Text("-"))
+    }
   }
-
-  if column == 0 { return name(dial) }
-  site = app.chart.site(row) else return "-"
-  figures(dial.wreck else panic("a good number has a wreck"), app.best(site))[column - 1]
 }
 
 fn name(dial: Dial) -> Text {
@@ -99,7 +98,7 @@ fn star_totals(app: App) {
 }
 
 fn status(app: App) {
-  dial = app.chart.dial(app.chart.highlighted)
+  dial = app.chart.dial()
     else return ui.label("Up and Down choose a wreck. The last four rows are open water.")
   if dial.refusal() is some(reason) {
     ui.label(reason, style: styles.bad)

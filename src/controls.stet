@@ -96,7 +96,7 @@ fn is_one_of(shortcuts: [Shortcut], event: Event) -> Bool {
 fn edit_field(edit app: App, event: Event) -> Bool {
   match app.screen {
     :chart => {
-      edit dial = app.chart.dial(app.chart.highlighted) else return false
+      edit dial = app.chart.dial() else return false
       turn_dial(edit dial, event)
     }
     :dive => give_orders(edit app, event)

@@ -2,26 +2,32 @@
 import ./grounds { Ground, Number, last_number }
 import ./wrecks { Wreck }
 
-// `typed` is shown in place of `kept` until the dial is settled. `wreck` is the one whose number is
-// shown, and is stored because finding it takes a search.
+// A good number and its wreck, which is stored because finding it takes a search.
+pub data Choice { number: Number, wreck: Wreck }
+
+fn Choice.new(ground: Ground, number: Number) -> Choice {
+  Choice { number, wreck: grounds.wreck(ground, number) }
+}
+
+// `typed` is shown in place of `kept` until the dial is settled. `choice` is for the number that's
+// shown, and is none while that's bad.
 pub type Dial {
   pub readonly ground: Ground,
-  pub readonly wreck: Wreck?,
+  pub readonly choice: Choice?,
   kept: Number = 1,
   typed: Text? = none,
   is_refused: Bool = false,
 }
 
-pub fn Dial.new(ground: Ground) -> Dial { Dial { ground, wreck: grounds.wreck(ground, 1) } }
+pub fn Dial.new(ground: Ground) -> Dial { Dial { ground, choice: Choice.new(ground, 1) } }
 
 // What's shown, without the spaces around it.
 pub fn Dial.text(self) -> Text { (@typed else return "{@kept}").trim_chars(" ") }
 
 // Returns none if what's been typed isn't a wreck's number.
-pub fn Dial.number(self) -> Number? {
-  typed = @typed else return @kept
-  Number.of(try typed.trim_chars(" ").parse_digits(10))
-}
+pub fn Dial.number(self) -> Number? { @choice?.number }
+
+fn read_number(typed: Str) -> Number? { Number.of(try typed.trim_chars(" ").parse_digits(10)) }
 
 // The first keys replace the number that's shown, unless they're only spaces.
 pub fn Dial.type_keys(edit self, keys: Str) {
@@ -36,8 +42,8 @@ pub fn Dial.backspace(edit self) {
 }
 
 fn Dial.retype(edit self, take typed: Text) {
+  @choice = read_number(typed).map(number => Choice.new(@ground, number))
   (@typed, @is_refused) = (typed, false)
-  @wreck = @number().map(number => grounds.wreck(@ground, number))
 }
 
 pub fn Dial.step(edit self, offset: Int) {
@@ -51,7 +57,7 @@ pub fn Dial.settle(edit self) {
 }
 
 fn Dial.set(edit self, number: Number) {
-  self = Dial { ground: @ground, wreck: grounds.wreck(@ground, number), kept: number }
+  self = Dial { ground: @ground, choice: Choice.new(@ground, number), kept: number }
 }
 
 // A bad number isn't complained of until it's used, since it may only be half corrected.

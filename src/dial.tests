@@ -22,9 +22,13 @@ test "anything else stays as typed, and is refused with its reason" {
     ("５", "isn't a whole number"),
   )
   var dial = typing(keys)
-  expect dial.number() is none and dial.wreck is none and dial.refusal() is none
+  expect dial.number() is none and dial.choice is none and dial.refusal() is none
   dial.step(each(-1, 1))
   expect dial.text() == keys and dial.refusal() is some(text) and text.contains(reason)
+}
+
+fn good_number(shown: Str) -> Int? {
+  if shown.to_int() is some(number) and 1 <= number <= 999 { number } else { none }
 }
 
 type Key = zero | four | nine | point | backspace | left | right | leave
@@ -33,7 +37,7 @@ type Keys = List<Key> where it.size <= 20
 test "a dial agrees with the ticket's rules, and has the wreck whose number it shows" (keys: Keys) {
   var dial = Dial.new(:deeps), shown = "1", before_typing = 1, is_typing = false
   for key in keys {
-    good = if shown.to_int() is some(number) and 1 <= number <= 999 { some(number) } else { none }
+    good = good_number(shown)
     match key {
       :zero | :four | :nine | :point => {
         typed = ["0", "4", "9", "."][Int(key)]
@@ -61,6 +65,7 @@ test "a dial agrees with the ticket's rules, and has the wreck whose number it s
     }
 
     expect dial.text() == shown
-    expect dial.wreck == dial.number().map(number => grounds.wreck(:deeps, number))
+    expect dial.choice
+      == good_number(shown).map(number => Choice { number, wreck: grounds.wreck(:deeps, number) })
   }
 }
