@@ -8,8 +8,8 @@ pub fn lines(wreck: Wreck, notation: Notation) -> List<Line> {
   var lines: List<Line> = [
     Line { text: "It starts with empty bags, and {wreck.tank} L in the tank.", tone: :sums },
   ]
-  for at, orders in wreck.plan {
-    dive.take_turn(orders) catch _ { panic("a wreck's plan is never refused") }
+  for at, orders in wreck.answer {
+    dive.take_turn(orders) catch _ { panic("a wreck's answer is never refused") }
     lines.append(log.lines("Turn {at + 1}", dive.log[at], notation))
   }
 

@@ -104,7 +104,7 @@ test "an answer costs its own wreck's stars after a visit elsewhere, and no othe
     ("w{down}7\r", grounds.wreck(:shallows, 7), "★☆☆"),
   ] {
     _ = game.press(keys)
-    expect game.play(wreck.plan).contains("{stars}  All the gold")
+    expect game.play(wreck.answer).contains("{stars}  All the gold")
   }
 }
 

@@ -32,7 +32,7 @@ test "a typed number gives the wreck that its row showed, whatever was played be
   expect row == "Deeps 412 {wreck.chests.size} 0 {wreck.depth()} m {wreck.tank} L {wreck.par()} ☆☆☆"
 
   _ = other.press("{to_row(:tows)}7\r")
-  expect other.play(grounds.wreck(:tows, 7).plan).contains("★★★")
+  expect other.play(grounds.wreck(:tows, 7).answer).contains("★★★")
   expect other.press("w{up}{up}411{right}\r") == screen
 }
 
@@ -99,7 +99,7 @@ test "End and Home go to the last and first rows, and a dive's shortcuts are typ
 test "each numbered wreck keeps its own stars, apart from the 24, and q counts both" {
   var game = Game.new_at(0)
   _ = game.press("65\r-15\rw{down.repeat(7)}5\rss")
-  expect game.play(grounds.wreck(:shallows, 5).plan).contains("★★☆  All the gold")
+  expect game.play(grounds.wreck(:shallows, 5).answer).contains("★★☆  All the gold")
   list = game.press("w")
   expect list.contains("3 of 24 stars, and 2 in open water")
   expect row_of(list, :shallows).starts_with("Shallows 6 ")
@@ -111,6 +111,6 @@ test "each numbered wreck keeps its own stars, apart from the 24, and q counts b
 
 test "the list stays on the last of the eight wrecks once it's cleared" {
   var game = Game.new_at(7)
-  _ = game.play(wrecks.all[7].plan)
+  _ = game.play(wrecks.all[7].answer)
   expect game.press("w\r").starts_with("The Admiral's Ransom")
 }

@@ -116,7 +116,7 @@ test "a game with d pressed here and there is the same game" (seed: u64) {
   wreck = each(0..wrecks.all.size)
   var rng = random.new(seed), plain = Game.new_at(wreck), switched = Game.new_at(wreck)
   var keys = List<Text>()
-  for orders in wrecks.all[wreck].plan {
+  for orders in wrecks.all[wreck].answer {
     for order in orders { keys.extend(["{order}", "\r"]) }
   }
 

@@ -71,9 +71,9 @@ test "a dive shows everything that the lift depends on, and where the air is" {
   expect screen.contains("Turn 2, par 2")
 }
 
-test "the gauges show every bag, chain and litre, all through each wreck's plan" {
+test "the gauges show every bag, chain and litre, all through each wreck's answer" {
   wreck = each(0..wrecks.all.size)
-  play_and_compare(wreck, wrecks.all[wreck].plan)
+  play_and_compare(wreck, wrecks.all[wreck].answer)
 }
 
 test "the gauges are right all through a careless dive" (seed: u64) {

@@ -42,7 +42,8 @@ const max_drawn_spare = 20
 // Few chests suit the longer pars, which would hardly turn up if each par got only one try.
 const tries_per_par = 20
 
-// The counts of chests and of chains that a chained ground's numbers go round.
+// The counts of chests and of chains that a chained ground's numbers go round. Neighbours, and the
+// last and the first, must differ in their chests, which `draw_ledges` and `draw_weight` rely on.
 const chained_shapes: List<(Size, Size)> = [(3, 1), (2, 1), (4, 2), (3, 1), (2, 1), (4, 1)]
 
 // Proposes wrecks until one suits the ground. The tests find all of them, so this always ends.
@@ -59,11 +60,11 @@ pub fn wreck(ground: Ground, number: Number) -> Wreck uses nothing {
 
 fn propose(ground: Ground, number: Number, par: Size, edit rng: Rng) -> Wreck? {
   chests = draw_chests(ground, number, edit rng)
-  answer = try pilot.raise(chests, draw_fills(ground, chests, par, edit rng))
-  has_tug = answer.log.any(moves => moves.any(move => move.tug != 0))
-  if answer.log.size != par or (ground is :tangles and not has_tug) { return none }
+  cleared = try pilot.raise(chests, draw_fills(ground, chests, par, edit rng))
+  has_tug = cleared.log.any(moves => moves.any(move => move.tug != 0))
+  if cleared.log.size != par or (ground is :tangles and not has_tug) { return none }
 
-  taken = answer.tank - answer.stored
+  taken = cleared.tank - cleared.stored
   var largest = taken + max_margin
   if too_large_tank(ground, chests, par) is some(limit) { largest = min(largest, limit - 1) }
   if largest < taken + min_margin { return none }
@@ -73,7 +74,7 @@ fn propose(ground: Ground, number: Number, par: Size, edit rng: Rng) -> Wreck? {
     tip: tip(ground),
     tank: between(taken + min_margin, largest, edit rng),
     chests,
-    plan: answer.log.map(moves => moves.map(move => move.order)),
+    answer: cleared.log.map(moves => moves.map(move => move.order)),
   }
 }
 
@@ -123,12 +124,15 @@ fn draw_chests(ground: Ground, number: Number, edit rng: Rng) -> List<Chest> {
 
 fn chained_shape(number: Number) -> (Size, Size) { chained_shapes[number % chained_shapes.size] }
 
-// Numbers in a row never have the same ledges.
+// Numbers in a row never have the same ledges, so that the next wreck is a new puzzle. Outside the
+// Shallows, that's because they never have the same count of chests.
 fn draw_ledges(ground: Ground, number: Number, edit rng: Rng) -> List<Depth> {
   var ledges = List<Depth>()
   for depth in ground.shallowest..=ground.deepest by step { ledges.push(depth) }
   match ground {
-    // There are only 303 lone chests to go round, so every fourth wreck has one.
+    // The numbers pick each of the three ledges in turn, and a wreck has that one alone or the
+    // other two. There are only 303 lone chests (101 weights on 3 ledges), so only every fourth
+    // wreck has one.
     :shallows => {
       one = ledges.remove(number % 3)
       if number % 4 == 1 { [one] } else { ledges }
@@ -138,11 +142,18 @@ fn draw_ledges(ground: Ground, number: Number, edit rng: Rng) -> List<Depth> {
   }
 }
 
-// No two numbers have the same chests. The first weight jumps by 39 or 62 kg from each number to
-// the next, and only comes round every 101. The second one's last digit comes round every 10, so
-// the pair never does. Nor does a lone chest, by its ledge (every 3) and its turn (every 4).
+// The first two weights come mostly from the number, and not from chance, so that no two wrecks in
+// a ground have the same chests:
+// - The first steps through all 101 weights, 39 kg at a time, and wraps around. So it differs by 39
+//   or 62 kg from the one before, and repeats only every 101 numbers.
+// - The second has random tens, but its last digit repeats only every 10 numbers. The two together
+//   would take 1,010 numbers to repeat, and a ground has 999.
+// - A lone chest has no second weight. But its ledge repeats only every 3 numbers, and lone chests
+//   are 4 numbers apart, so the same one would take 101 × 3 × 4 = 1,212 numbers to come back.
 fn draw_weight(ground: Ground, number: Number, at: Size, edit rng: Rng) -> Kilos {
-  // A Tow shares these with the next number in the Tangles, which has another count of chests.
+  // Tangles and Tows with the same number have the same shape, so each ground starts a step further
+  // on. Tows 1 then has the place of Tangles 2, and so on, but those differ in their count of
+  // chests.
   place = number + Int(ground)
   min_weight + match at {
     0 => 39 * place % weight_count

@@ -30,7 +30,7 @@ fn expect_to_suit(ground: Ground, found: Wreck) {
   }
 
   var dive = found.start_dive()
-  for orders in found.plan {
+  for orders in found.answer {
     expect not dive.is_over() and dive.stranded() is none
     dive.take_turn(orders)
   }
@@ -105,7 +105,7 @@ fn checksum(ground: Ground) -> Int {
   var sum = 0
   for found in first_wrecks(ground, 999) {
     chests = found.chests.map(chest => (chest.weight, chest.seabed, chest.chain else 0))
-    for byte in "{found.tank} {chests} {found.plan}".bytes {
+    for byte in "{found.tank} {chests} {found.answer}".bytes {
       sum = (sum * 257 + byte) % 1_000_000_007
     }
   }

@@ -182,9 +182,9 @@ test "r, q and another wreck wait for a yes exactly when they'd lose something" 
   wreck = each(0..wrecks.all.size)
   var rng = random.new(seed +% u64(wreck)), game = Game.new_at(wreck)
 
-  // A careless dive is soon lost, so half of these follow the wreck's plan.
+  // A careless dive is soon lost, so half of these follow the wreck's answer.
   whole = if rng.below(2) == 0 {
-    wrecks.all[wreck].plan
+    wrecks.all[wreck].answer
   } else {
     random_turns(wrecks.all[wreck].start_dive(), seed)
   }
@@ -235,7 +235,7 @@ test "q asks just when there's a star or a dive to lose, and says which" (seed: 
   for row in rng.sample(List.filled_by(12, at => at), rng.below(3)) {
     _ = game.press("{home}{down.repeat(row)}\r")
     for keys in [[""][..], ["ss"], ["ay", escape]][rng.below(3)] { _ = game.press(keys) }
-    stars += game.play(copy game.app.attempt.wreck.plan).count("★")
+    stars += game.play(copy game.app.attempt.wreck.answer).count("★")
     _ = game.press("w")
   }
 

@@ -7,7 +7,7 @@ test "every wreck can be cleared from the keyboard, for all the stars" {
   var game = Game.new()
   for wreck in wrecks.all {
     expect game.press("\r").contains(wreck.name)
-    expect game.play(wreck.plan).contains("All the gold is aboard")
+    expect game.play(wreck.answer).contains("All the gold is aboard")
     _ = game.press("w")
   }
 

@@ -3,10 +3,16 @@ import ./dive { Dive }
 import ./load { Chest, Order }
 import ./physics { Depth, Litres }
 
-// `plan` is one way to clear the wreck, with the orders for each turn. It sets the par.
-pub data Wreck { name: Text, tip: Text, tank: Litres, chests: List<Chest>, plan: List<List<Order>> }
+// `answer` is one way to clear the wreck, with the orders for each turn. It sets the par.
+pub data Wreck {
+  name: Text,
+  tip: Text,
+  tank: Litres,
+  chests: List<Chest>,
+  answer: List<List<Order>>,
+}
 
-pub fn Wreck.par(self) -> Size { @plan.size }
+pub fn Wreck.par(self) -> Size { @answer.size }
 
 pub fn Wreck.depth(self) -> Depth {
   @chests.map(chest => chest.seabed).max() else panic("a wreck has a chest")
@@ -22,7 +28,7 @@ pub const all: List<Wreck> = [
       + "out its lift again. To land with 10 kg or less to spare, vent some by typing a minus.",
     tank: 100,
     chests: [Chest { weight: 30, seabed: 10 }],
-    plan: [[65], [-15]],
+    answer: [[65], [-15]],
   },
   Wreck {
     name: "The Herring Smack",
@@ -30,7 +36,7 @@ pub const all: List<Wreck> = [
       + "fast as you like down deep, as long as it stops at 5 m for you to vent.",
     tank: 200,
     chests: [Chest { weight: 20, seabed: 10 }, Chest { weight: 40, seabed: 20 }],
-    plan: [[45, 130], [0, 0], [0, -65]],
+    answer: [[45, 130], [0, 0], [0, -65]],
   },
   Wreck {
     name: "The Wool Barge",
@@ -42,7 +48,7 @@ pub const all: List<Wreck> = [
       Chest { weight: 45, seabed: 20 },
       Chest { weight: 36, seabed: 25 },
     ],
-    plan: [[65, 140, 130], [-15, 0, -10], [0, -70, 0], [0, 0, -65]],
+    answer: [[65, 140, 130], [-15, 0, -10], [0, -70, 0], [0, 0, -65]],
   },
   Wreck {
     name: "The Two Sisters",
@@ -50,7 +56,7 @@ pub const all: List<Wreck> = [
       + "it tugs the lower one: add their spare lifts, and give each half.",
     tank: 320,
     chests: [Chest { weight: 20, seabed: 15, chain: 5 }, Chest { weight: 80, seabed: 20 }],
-    plan: [[55, 235], [-10, -5], [0, -105]],
+    answer: [[55, 235], [-10, -5], [0, -105]],
   },
   Wreck {
     name: "The Miser's Ketch",
@@ -59,7 +65,7 @@ pub const all: List<Wreck> = [
       + "on alone once A is aboard.",
     tank: 178,
     chests: [Chest { weight: 30, seabed: 10, chain: 10 }, Chest { weight: 40, seabed: 20 }],
-    plan: [[85, 85], [-30, 0], [0, 0], [0, -20]],
+    answer: [[85, 85], [-30, 0], [0, 0], [0, -20]],
   },
   Wreck {
     name: "The Bullion Galleon",
@@ -70,7 +76,7 @@ pub const all: List<Wreck> = [
       Chest { weight: 90, seabed: 35 },
       Chest { weight: 120, seabed: 40 },
     ],
-    plan: [[215, 410, 605], [0, -5, -15], [-60, -70, -60], [-75, -195, -345]],
+    answer: [[215, 410, 605], [0, -5, -15], [-60, -70, -60], [-75, -195, -345]],
   },
   Wreck {
     name: "The Leapfrog",
@@ -82,7 +88,7 @@ pub const all: List<Wreck> = [
       Chest { weight: 70, seabed: 25, chain: 10 },
       Chest { weight: 30, seabed: 35 },
     ],
-    plan: [[75, 145, 200], [-15, 0, 0], [-15, 0, 0], [0, 0, -135], [0, 0, 0], [0, -35, 0]],
+    answer: [[75, 145, 200], [-15, 0, 0], [-15, 0, 0], [0, 0, -135], [0, 0, 0], [0, -35, 0]],
   },
   Wreck {
     name: "The Admiral's Ransom",
@@ -95,7 +101,7 @@ pub const all: List<Wreck> = [
       Chest { weight: 54, seabed: 35, chain: 10 },
       Chest { weight: 75, seabed: 40 },
     ],
-    plan: [
+    answer: [
       [125, 85, 165, 385],
       [-10, 0, 0, 0],
       [-35, 0, 0, 0],

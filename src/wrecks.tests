@@ -1,7 +1,7 @@
-test "each wreck is cleared by its plan, with its own tank, in exactly its par" {
+test "each wreck is cleared by its answer, with its own tank, in exactly its par" {
   wreck = all[each(0..all.size)]
   var dive = wreck.start_dive()
-  for orders in wreck.plan {
+  for orders in wreck.answer {
     expect not dive.is_over() and dive.stranded() is none
     dive.take_turn(orders)
   }
