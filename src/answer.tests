@@ -37,7 +37,7 @@ test "each of the eight wrecks is cleared in par by typing its answer, with the 
   expect_answer_to_clear(wrecks.all[each(0..8)], each(Notation.all))
 }
 
-test "so is every wreck in open water" {
+test "every wreck in open water is cleared in par by typing its answer, with the same sums" {
   set_time_limit(120s)
   ground = each(Ground.all)
   for number in 1..=999 {

@@ -36,7 +36,7 @@ test "a typed number gives the wreck that its row showed, whatever was played be
   expect other.press("w{up}{up}411{right}\r") == screen
 }
 
-test "Left and Right stop at 1 and 999" {
+test "Left and Right stop a ground's number at 1 and 999" {
   var game = Game.new()
   expect row_of(game.press(to_row(:shallows) + left), :shallows).starts_with("Shallows 1 ")
   expect row_of(game.press("999{right}"), :shallows).starts_with("Shallows 999 ")

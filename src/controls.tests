@@ -27,7 +27,7 @@ test "a decimal point isn't dropped, and the turn waits until it's taken off" {
     .contains("tank 94 L  bags 6  vented 0")
 }
 
-test "no other slip is turned into an order either" {
+test "a comma, a fraction, a sum, a letter or a pasted point is never turned into an order" {
   keys = each("6,5", "6/2", "6½", "6+5", "6*5", "6O", "−5", pasted("6.5"))
   screen = screen_after("{keys}\r")
   expect screen.contains("Turn 1, par 2") and screen.contains("one whole number of litres")

@@ -20,7 +20,7 @@ test "decimals cost no star" {
   expect screen.contains("★★★  All the gold")
 }
 
-test "the slate and a spill are in decimals too" {
+test "d writes the slate and a spill in decimals" {
   var game = Game.new_at(0)
   expect has_line(game.press("59sd"), "A +59 59 2 29.5 30 0 -0.5 rests")
   spilled = game.press("{backspace}{backspace}85\r")
@@ -28,7 +28,7 @@ test "the slate and a spill are in decimals too" {
   expect spilled.contains("A bolts: 12.5 kg to spare is over 10.")
 }
 
-test "so is a tug" {
+test "d writes a tug and its reason in decimals" {
   var game = Game.new_at(3)
   screen = game.press("d101\r210\r")
   expect has_line(screen, "A +101 101 2.5 40.4 20 -15.2 +5.2 15→10 m")

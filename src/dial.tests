@@ -9,7 +9,7 @@ test "a whole number from 1 to 999 is read, whatever spaces or zeros come with i
   expect typing(keys).number() == number
 }
 
-test "anything else stays as typed, and is refused with its reason" {
+test "what isn't a whole number from 1 to 999 stays as typed, and is refused with its reason" {
   (keys, reason) = each(
     ("0", "numbered 1 to 999"),
     ("1000", "numbered 1 to 999"),
@@ -34,7 +34,7 @@ fn good_number(shown: Str) -> Int? {
 type Key = zero | four | nine | point | backspace | left | right | leave
 type Keys = List<Key> where it.size <= 20
 
-test "a dial agrees with the ticket's rules, and has the wreck whose number it shows" (keys: Keys) {
+test "a dial agrees with a plain model, and has the wreck whose number it shows" (keys: Keys) {
   var dial = Dial.new(:deeps), shown = "1", before_typing = 1, is_typing = false
   for key in keys {
     good = good_number(shown)

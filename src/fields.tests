@@ -35,7 +35,7 @@ test "every kind of character that can't be seen by itself is shown by a mark" {
   }
 }
 
-test "so is a symbol or a letter that's drawn as a blank, and any other is shown as itself" {
+test "a symbol or a letter that's drawn as a blank is shown by a mark, and any other as itself" {
   var game = Game.new_at(0)
   for key in "\u{2800}\u{3164}\u{1160}\u{11a8}\u{fffc}\u{13441}\u{13442}\u{1d159}".chars {
     expect (Int(key), game.field_with(key)) == (Int(key), "+6□5")

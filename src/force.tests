@@ -35,7 +35,7 @@ test "with decimals, every part of a kilogram reads back exactly" {
   for force in -2 * kg..=2 * kg { expect_exact_decimal(force) }
 }
 
-test "so does a force of any size" (force: Force) {
+test "with decimals, a force of any size reads back exactly" (force: Force) {
   expect_exact_decimal(force)
   expect_exact_decimal(force - force % (kg / 10))
 }

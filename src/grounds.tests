@@ -1,6 +1,6 @@
 import ./helpers { largest_tank, least_draws }
 
-// The ticket's table, written out so that a test doesn't share a slip with the code.
+// The table of grounds in README.md, written out so that a test doesn't share a slip with the code.
 data Limits { chests: (Int, Int), ledges: (Int, Int), par: (Int, Int), chains: (Int, Int) }
 
 fn limits(ground: Ground) -> Limits {

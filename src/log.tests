@@ -263,8 +263,10 @@ test "with decimals, every line says the same, and its columns end in the same p
     expect after.map(line => (line.tone, single_spaced(line.text)))
       == before.map(line => (line.tone, in_decimals(line.text)))
     for row in after.filter(line => line.tone is :sums) {
-      cells = row.text.char_list()
-      expect [15, 20, 26, 35, 44, 57, 70].all(end => cells[end - 1] != ' ' and cells[end] == ' ')
+      // No figure stops short of its heading's end, and none is cut in two there.
+      figures = figures_under(before[0].text, row.text)
+      expect figures[..7].all(figure => not figure.is_empty() and not figure.ends_with(" "))
+      expect single_spaced(figures.join(" ")) == single_spaced(row.text[3..])
     }
   }
 }

@@ -1,6 +1,7 @@
 // Types into the built program, and checks what it draws.
 //
-// Keep this to starting, a key or two and quitting. Test whole screens with a ui.Session.
+// This is for what only the built program can show: that it works on a real terminal, and that it
+// copes with the longest dive and a huge paste. Test whole screens with src/game.tests.
 import ./player { Player }
 
 fn main() {
