@@ -1,20 +1,44 @@
 # Lift the Gold Gently
-A mental arithmetic game for the terminal. Raise every chest from eight wrecks, on one tank of air each, and then practise on 3,996 more in open water. Air swells as it rises, so a load that barely lifted below can bolt at the surface and spill.
+This is a game for practising mental arithmetic, which you play in a terminal. You raise chests of gold from wrecks with air bags, on one tank of air for each wreck. Air swells as it rises, so a load that barely lifted below can bolt at the surface and spill. Eight wrecks teach the game, and there are 3,996 more in open water.
+
+Build it and start it with these commands, in a terminal of at least 80 columns by 24 rows:
 
     stet build
     tmp/main
 
-It needs a terminal of 80 by 24 to show everything. It reads and writes no files, so stars last until you quit.
+It takes no arguments but `--help`. It reads and writes no files, so your stars last until you quit.
+
+## Your first dive
+The game opens on the list of wrecks. The first is The Rowing Boat, whose 30 kg chest lies at 10 m, where the pressure is 2 bar.
+
+1. Press Enter to dive.
+2. Type `65` and press Enter, to put 65 litres in the bag. They lift 65 ÷ 2 = 32½ kg, so the chest rises to 5 m.
+3. There the same air would lift 43⅓ kg and spill the chest. Type `-15` and press Enter, to vent 15 litres.
+
+The chest lands, and you earn three stars. The dive log shows the sums:
+
+    Turn 1    order  air ÷ bar   = lift - weight        + tug      = spare
+      A         +65   65     2   32 1/2       30            0       +2 1/2  10→5 m
+    Turn 2    order  air ÷ bar   = lift - weight        + tug      = spare
+      A         -15   50    1½   33 1/3       30            0       +3 1/3  lands
+      A lands gently, with 3 1/3 kg to spare.
+
+Press `w` and then Enter to go on to the next wreck.
 
 ## How to play
-Each turn, type the litres to add to each bag, or `-` and the litres to vent.
+Each turn, you give each bag an *order*: the litres to add, or `-` and the litres to vent. Then all the chests move.
 
 - **Spare lift** in kg is air ÷ pressure - weight. Pressure is 1 bar, plus 1 for each 10 m.
 - A chest **rises** 5 m for every 10 kg spare, or part of 10. It sinks 5 m for every full 10 kg that it's short.
 - It **lands** if it surfaces with 10 kg or less to spare. With more, it **spills**.
 - A taut **chain** passes lift from the upper chest to the lower, until their spare lifts are equal. Each 5 m of slack lets them differ by 10 kg.
 
-Try the first wreck, whose 30 kg chest lies at 10 m. Press Enter to dive. Type `65` and Enter: 65 ÷ 2 is 32½ kg, so it rises to 5 m. There the same air would lift 43⅓ kg and spill it, so type `-15` and Enter, and it lands.
+You clear a wreck by landing every chest. That earns a star, with another for doing it within *par*, which is the number of turns in the wreck's answer. You earn a third for not using the *slate*, which does the coming turn's sums for you.
+
+After a spill you can still raise the other chests, but the wreck isn't cleared. The game also warns you when the whole tank could no longer lift a chest. A dive can be hopeless in other ways, and may then go without a warning.
+
+### Keys
+On the list, Up and Down choose a wreck, Home and End go to the first and last rows, and Enter dives. Every wreck is open from the start. These keys work in a dive:
 
 | Key | What it does |
 |-|-|
@@ -22,25 +46,31 @@ Try the first wreck, whose 30 kg chest lies at 10 m. Press Enter to dive. Type `
 | Arrows, Tab | Choose a bag |
 | Enter | Go to the next bag, or take the turn after the last |
 | Page Up, Page Down | Scroll the dive log, which has the sums for every turn |
-| `s` | Show the slate, which does the coming turn's sums for you, or put it away |
-| `a` | Show the wreck's answer. The arrows, Page Up and Page Down scroll it, and Escape goes back |
-| `d` | Switch the sums between fractions and decimals, in a dive or at the answer |
-| `r`, `w`, `?`, `q` | Restart, choose a wreck, read the rules, quit |
-| Ctrl-C | Quit at once |
+| `s` | Show the slate, or put it away |
+| `a` | Show the wreck's answer |
+| `d` | Switch the sums between fractions and decimals, here or at the answer |
+| `r` | Restart the dive |
+| `w`, Escape | Leave the dive for the list |
+| `?` | Read the rules, from any screen. Escape or `?` goes back |
+| `q` | Quit, from any screen |
+| Ctrl-C | Quit at once, with no question |
 
-The keypad's digits, `+`, `-`, `.`, `,`, `*`, `/` and `=` do what the main keys do, even if the terminal was left in application keypad mode. A line feed counts as Enter, since that's how tmux passes on the keypad's. But one that comes straight after a carriage return does nothing, so that a terminal which sends both gives one Enter. So inside tmux, if the last key was the main Enter, the keypad's has to be pressed twice.
+Only Enter takes a turn. Spaces around a number or its sign don't matter, so `- 15` and `15 -` both vent 15 L. Anything that isn't one whole number up to 9999, such as `6.5`, `6 5`, `32 1/2` or a sign by itself, stays as you typed it, and no turn is taken until you correct it. While any order can't be read, `s` says what's wrong with it, and doesn't bring the slate out or cost its star.
 
-Only Enter takes a turn. Spaces around a number or its sign don't matter, so `- 15` and `15 -` both vent 15 L, but `6 5` and `32 1/2` have to be corrected. So does a character that can't be seen, which the field shows as `□`.
+### Leaving a dive
+Your dive is kept while you look at the list, and choosing the same wreck goes back to it, unless it's over.
 
-`r`, `q` and choosing another wreck ask first if you've taken a turn or typed something in an order, and `q` does so on every screen. `y` means yes. Any other key, or a paste, means no and does nothing else. They don't ask about a dive once the wreck is cleared, a chest has spilled, or you've been warned that a chest is past lifting. Choosing the same wreck goes back to your dive.
+`r`, `q` and choosing another wreck ask first if you've taken a turn or typed something in an order. A small `y` means yes. Any other key, or a paste, means no and does nothing else. They don't ask about a dive once the wreck is cleared, a chest has spilled, or you've been warned that a chest is past lifting.
 
-`q` also asks whenever you have a star, at the eight wrecks or in open water, and says how many would go. With no star and no dive to lose, it quits at once.
+`q` also asks whenever you have a star, and says how many would go in all, from the eight wrecks and from open water. With no star and no dive to lose, it quits at once.
 
-The game can't tell a typed word from keys that you meant, so `try` in a dive asks to restart and says yes. Nor can it tell a paste from typing unless the terminal marks it. A marked paste never takes a turn, but the line ends in an unmarked one can.
+### The answer
+In any dive, `a` shows orders that clear the wreck in par, with their sums. The arrows, Page Up and Page Down scroll them, and Escape goes back to your own dive, which waits as it was. The first time at a wreck, the game asks, because from then until you quit a clear there earns one star at most. Stars that you've already won stay.
 
-Clearing a wreck earns a star, with another for doing it within par, and another for not using the slate. While any order can't be read, `s` says what's wrong with it, and doesn't bring the slate out or cost its star.
+### Decimals
+`d` writes the sums in the log, the slate and the answer as decimals, so `32 1/2` becomes `32.5`, and `d` again brings the fractions back. It's free, and your choice lasts until you quit. The picture, the bags' rows and the tips don't change.
 
-The game warns you when the whole tank could no longer lift a chest. A dive can be hopeless in other ways, and may then go without a warning.
+A decimal has one figure after the point, and nothing is ever rounded. So an amount that isn't a whole number of tenths, such as `33 1/3` or `11 1/4`, stays a fraction.
 
 ### Open water
 Four grounds follow the eight wrecks in the list. Each has wrecks numbered 1 to 999, and a number always gives the same wreck. Chests weigh 20 to 120 kg, and the tank holds 5 to 40 L more than the answer takes.
@@ -56,13 +86,14 @@ On a ground's row, Left and Right step the number. Or type one: the first digit 
 
 Each numbered wreck keeps its own best stars, and the list totals them apart from the 24.
 
-### The answer
-In any dive, `a` shows orders that clear the wreck in par, with their sums. Your own dive waits as it was. The first time at a wreck, the game asks, because from then until you quit a clear there earns one star at most. Stars that you've already won stay.
-
-### Decimals
-`d` writes the sums in the log, the slate and the answer as decimals, so `32 1/2` becomes `32.5`, and `d` again brings the fractions back. It's free, and your choice lasts until you quit. The picture, the bags' rows and the tips don't change.
-
-A decimal has one figure after the point, and nothing is ever rounded. So an amount that isn't a whole number of tenths, such as `33 1/3` or `11 1/4`, stays a fraction.
+## Terminals and their limits
+- The game needs 80 columns by 24 rows to show everything. With fewer columns, it leaves out the picture.
+- At 80 columns, each row of sums fits on one line under its headings, up to turn 9,999. The sentence that explains a spill may run on to a second line.
+- The keypad's digits, `+`, `-`, `.`, `,`, `*`, `/` and `=` do what the main keys do, even if the terminal was left in application keypad mode. Ctrl-H is Backspace.
+- A line feed counts as Enter, since that's how tmux passes on the keypad's. But one that comes straight after a carriage return does nothing, even at a question, so that a terminal which sends both gives one Enter. So inside tmux, if the last key was the main Enter, the keypad's has to be pressed twice, however long you wait.
+- The game can't tell a typed word from keys that you meant, so `try` in a dive asks to restart and says yes.
+- Nor can it tell a paste from typing unless the terminal marks it. A marked paste never takes a turn, but the line ends in an unmarked one can.
+- A character that can't be seen is shown as `□`, and has to be corrected like any other slip.
 
 ## What's proved
 The proofs are about the game's numbers and its state. Which key does what, how typed text is read, and what the screen shows are only tested.
@@ -89,25 +120,16 @@ Whatever you do in the game:
 - Switching between fractions and decimals changes nothing else: not the dive, the typed orders, the selected bag or the stars.
 
 ## What's only tested
-- Every wreck can be cleared with its tank, in par. A test reads the orders from the answer's text for all 8 and all 3,996, types them, and compares the sums. slow/every_answer.stet does the 3,996 on the built program's screen, in about three minutes.
-- That each of the 3,996 fits its ground, has different chests from every other wreck in that ground, and is unlike the number before it. A checksum pins them all, so that a change to any of them is noticed. Wrecks in two grounds can have the same weights on the same ledges, as Shallows 252 and Tangles 250 do.
-- That no dive beats par where there's no chain. Every order on every turn is searched, for each such wreck. With a chain, par may not be the shortest.
-- How keys become a wreck's number, and what its row shows.
-- That no key at the answer touches your dive, and that a lost dive mentions `a`.
-- How keys become an order, that Enter takes a turn whose orders are good, and that no other key does. Every run of up to five keys from a small set of digits, signs, Space and a decimal point is tried, and so are orders that are partly pasted, every ASCII key, and the usual ways that terminals send Backspace, Enter and the arrows.
-- That the keypad does what the main keys do. Each of its keys is tried on each screen and at each question, and in generated games.
-- That a line feed is Enter unless it follows a carriage return, in generated games that mix the two with clicks and pastes.
-- That `r`, `q` and choosing another wreck ask just when a dive is begun and not lost, on generated dives at each of the eight wrecks. That `q` also asks about stars, and says how many, in generated games. Every ASCII key is tried as a stray key on each screen, and as an answer.
-- That the screen shows the game's numbers. At each of the eight wrecks, generated dives check each bag's row, each chain's slack, the air totals and where the chests are drawn, after every turn.
-- That a character that can't be seen is shown by a mark. Both ends of each of Unicode's ranges of such characters are tried.
-- The log's text. Generated dives check every word and number of it against the recorded moves, and check its advice by trying the amounts of air.
-- That each figure ends under its heading and each row of sums fits 80 columns, up to turn 9,999. Generated turns use every pair of ledges and as much air as any wreck has, in both notations.
-- That a decimal is exact, for every part of a kilogram, and that the log of a generated dive says the same in both notations, with its columns lined up. That the choice lasts, and that a game with `d` pressed here and there is the same game.
-- How fractions are written, the wording of refusals, the slate's sums, which stars a dive earns and how they're totalled, and that the warning about a chest that's past lifting is shown.
+**The wrecks.** Tests clear all 8 named and all 3,996 numbered wrecks in par, by reading the orders from each answer's text and typing them. They check that each numbered wreck fits its ground, has different chests from every other in that ground, and is unlike the number before it. A checksum would show a change to any of those. Where there's no chain, a search of every order on every turn finds no dive that beats par. With a chain, par may not be the shortest.
+
+**The keys.** Tests check how keys become an order or a wreck's number, and that only Enter takes a turn. They try every run of up to five keys from a small set, every ASCII key, pastes, the keypad, line feeds, and the usual ways that terminals send Backspace, Enter and the arrows. Generated games check that the game asks just when there's a dive or a star to lose, and says which. Other tests check that no key at the answer touches your dive, and that a game with `d` pressed here and there is the same game.
+
+**The screen.** Generated dives compare the bags' rows, the chains, the air totals, the picture, the slate and every word and number of the log with the moves that were made. Tests also check that fractions and decimals are written exactly, that the log's advice is right and its columns line up, and that a character that can't be seen gets its mark. The wording of refusals and warnings, which stars a dive earns and how they're totalled are tested by examples.
+
+`stet prove` checks the proofs, and `stet test --scripts` runs the tests. slow/every_answer.stet is run by hand, and takes about three minutes to type all 3,996 answers into the built program.
 
 ## What's checked at run time
-- That each chain joins two chests and reaches from ledge to ledge, as a dive starts.
-- That a turn has one order for each chest.
+As a dive starts, the game checks that each chain joins two chests and reaches from ledge to ledge. It also checks that each turn has one order for each chest.
 
 ## The code
 | In src/ | What's there |
@@ -117,5 +139,10 @@ Whatever you do in the game:
 | grounds, pilot | The numbered wrecks, and the search for their answers |
 | entry, attempt, dial, chart, app | The state of the game, and what the player can do to it |
 | log, answer, replay | A turn or an answer as sums, and a turn as moving figures |
-| view, chart_view, dive_view, answer_view, rules_view, question_view, fields, gauges, sea, styles | The screens and their keys |
-| keypad, line_feeds | The keys that the terminal library doesn't read as the game needs |
+| view, chart_view, dive_view, answer_view, rules_view, question_view | The screens, and the question that's asked over them |
+| gauges, sea, log_view, fields, styles | The parts that the screens are drawn from |
+| controls | What each key does on each screen |
+| terminal_input | The keys that the terminal library doesn't read as the game needs |
+| main | The command line, and taking over the terminal |
+
+A module's tests are beside it, in a .tests file of the same name, and decimals.tests follows `d` across the screens. The tests share game.tests, which plays a game with no terminal, keystrokes.tests, which names the keys, and helpers.tests.
